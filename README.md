@@ -1,0 +1,3 @@
+# peakcast
+
+Condenses hourly mountain forecasts into a few short messages for a satellite messenger.
