@@ -1,0 +1,77 @@
+// Reads the forecast's CSV a line at a time. Each row is one hour at one camp.
+import csv
+import time
+import ./weather { Weather }
+
+// A character outside this set could count as several on the device, or be taken for a message's
+// own punctuation.
+const name_characters =
+  ascii_set_where(c => c is 'a'..='z' | 'A'..='Z' | '0'..='9' | ' ' | '-' | '.' | '_' | '\'')
+
+const columns: List<Text> = ["time", "camp", "altitude_m", "wind_kph", "temp_c", "snow_cm"]
+
+pub data Row { date: time.Date, hour: time.Hour, camp: Text, altitude: F64, weather: Weather }
+
+pub type BadRow =
+  | not_csv(csv.ErrorKind)
+  | missing_column(Text)
+  | time
+  | camp
+  | altitude
+  | wind
+  | temperature
+  | snow
+
+pub fn BadRow.message(self) -> Text {
+  match self {
+    :not_csv(kind) => "{kind.message()}"
+    :missing_column(name) => "there's no column {name}; the header needs {columns.join(",")}"
+    :time => "time has to be a whole hour with no zone, such as 2027-05-20T06:00"
+    :camp => "camp has to be a name of ASCII letters, digits, spaces and - . _ '"
+    :altitude => "altitude_m has to be a number"
+    :wind => "wind_kph has to be a number from 0 to 999"
+    :temperature => "temp_c has to be a number from -99 to 99"
+    :snow => "snow_cm has to be a number from 0 to 99.9"
+  }
+}
+
+pub unique type RowReader { table: csv.LineReader }
+
+pub fn RowReader.new() -> RowReader { RowReader { table: csv.named_line_reader(',') } }
+
+// Returns none for the header, a blank line, or a line that ends inside quotes.
+pub fn RowReader.add_line(edit self, line: [u8]) -> Row? {
+  match @table.add_line(line) {
+    :row => @row()
+    :need_input => none
+    :invalid(kind) => fail BadRow.not_csv(kind)
+  }
+}
+
+// Fails if the input ended partway through a row.
+pub fn RowReader.finish(self) {
+  if @table.is_mid_row() { fail BadRow.not_csv(:unclosed_quote) }
+}
+
+fn RowReader.row(self) -> Row {
+  (date, hour) = read_hour(@cell("time")) else fail BadRow.time
+  camp = @cell("camp")
+  if camp.is_empty() or not camp.bytes.all(c => name_characters.has(c)) { fail BadRow.camp }
+  altitude = @cell("altitude_m").to_float() else fail BadRow.altitude
+  if not altitude.is_finite() { fail BadRow.altitude }
+  wind = weather.read_wind(@cell("wind_kph")) else fail BadRow.wind
+  temperature = weather.read_temperature(@cell("temp_c")) else fail BadRow.temperature
+  snow = weather.read_snowfall(@cell("snow_cm")) else fail BadRow.snow
+  Row { date, hour, camp, altitude, weather: Weather { wind, temperature, snow } }
+}
+
+fn RowReader.cell(self, column: Str) -> Str {
+  (@table.get(column) else fail BadRow.missing_column(column)).trim()
+}
+
+fn read_hour(text: Str) -> (time.Date, time.Hour)? {
+  (date, clock) = text.cut(if text.has('T') { 'T' } else { ' ' })
+  time_of_day = try time.TimeOfDay.parse(try clock)
+  if time_of_day.minute != 0 or time_of_day.second != 0 or time_of_day.ms != 0 { return none }
+  (try time.Date.parse(date), time_of_day.hour)
+}
