@@ -1,0 +1,142 @@
+// Merges camps at neighboring altitudes into bands, which share their periods all day.
+import arrays
+import ./days { Camp, hours_per_day }
+import ./periods { Hours, Period, are_within, merge_hours, times_covered }
+import ./spreads { Spread, Tolerance, stands_for }
+import ./weather { Limits }
+
+// How closely the summit's weather is followed, and how closely that of the camps below it.
+pub data Detail { summit: Tolerance, below: Tolerance }
+
+pub fn Detail.tolerance(self, camp: Size) -> Tolerance {
+  if camp == 0 { @summit } else { @below }
+}
+
+// The day's camps from `first` up to `end`.
+pub data Band { first: Size, end: Size, periods: List<Period> } where first < end
+
+// Each of the camp's forecast hours is in one period, which is true to it, and no other hour is.
+pub spec fn reports(periods: [Period], camp: Camp, limits: Limits, tolerance: Int) -> Bool {
+  (every hour in 0..hours_per_day {
+    times_covered(periods, hour) == if camp.hours[hour] is none { 0 } else { 1 }
+  })
+    and every period in periods {
+      every hour in period.start..period.end {
+        camp.hours[hour] is some(actual) and stands_for(period.worst, actual, limits, tolerance)
+      }
+    }
+}
+
+pub spec fn Band.is_true_to(self, camps: [Camp], limits: Limits, detail: Detail) -> Bool {
+  @end <= camps.size
+    and (@first > 0 or @end == 1)  // The summit has a band to itself.
+    and every at in @first..@end {
+      reports(@periods, camps[at], limits, if at == 0 { detail.summit } else { detail.below })
+    }
+}
+
+pub spec fn condenses(bands: [Band], camps: [Camp], limits: Limits, detail: Detail) -> Bool {
+  (every at in 0..camps.size { bands.count(band => band.first <= at < band.end) == 1 })
+    and every band in bands { band.is_true_to(camps, limits, detail) }
+}
+
+// A band stops growing before its camps' names, with a character between each two, would take more
+// than `name_room`.
+pub fn merge_camps(camps: [Camp], limits: Limits, detail: Detail, name_room: Int) -> List<Band> {
+  claim condenses(result, camps, limits, detail)
+
+  var bands = List<Band>(), first: Size = 0
+  while first < camps.size {
+    invariant every at in 0..camps.size {
+      bands.count(band => band.first <= at < band.end) == if at < first { 1 } else { 0 }
+    }
+
+    invariant every band in bands { band.is_true_to(camps, limits, detail) }
+
+    band = band_from(camps, first, limits, detail, name_room)
+    first = band.end
+    bands.push(band)
+  }
+
+  bands
+}
+
+fn band_from(camps: [Camp], first: Size, limits: Limits, detail: Detail, name_room: Int) -> Band {
+  proved require first < camps.size
+  claim result.first == first and result.is_true_to(camps, limits, detail)
+
+  tolerance = detail.tolerance(first)
+  var hours = hours_at(camps[first]), end: Size = first + 1, names_size = camps[first].name.size
+  while first > 0 and end < camps.size {
+    invariant first < end <= camps.size and (first > 0 or end == 1)
+    invariant are_within(hours, limits, tolerance)
+    invariant every at in first..end { includes(hours, camps[at]) }
+
+    if names_size + 1 + camps[end].name.size > name_room { break }
+
+    // Half of the tolerance is kept for merging hours, or the band's periods would be very short.
+    hours = with_camp(hours, camps[end], limits, tolerance / 2) else break
+    names_size += 1 + camps[end].name.size
+    end += 1
+  }
+
+  periods = merge_hours(hours, limits, tolerance)
+  prove every at in first..end { reports(periods, camps[at], limits, tolerance) } by {
+    reports_included_camp(periods, hours, camps[at], limits, tolerance)
+  }
+
+  Band { first, end, periods }
+}
+
+spec fn includes(hours: Hours, camp: Camp) -> Bool {
+  every hour in 0..hours_per_day {
+    if camp.hours[hour] is some(actual) {
+      hours[hour] is some(spread) and spread.holds(actual)
+    } else {
+      hours[hour] is none
+    }
+  }
+}
+
+proof fn reports_included_camp(
+  periods: [Period],
+  hours: Hours,
+  camp: Camp,
+  limits: Limits,
+  tolerance: Int,
+) {
+  require includes(hours, camp)
+  require every hour in 0..hours_per_day {
+    times_covered(periods, hour) == if hours[hour] is none { 0 } else { 1 }
+  }
+
+  require every period in periods { period.sums_up(hours, limits, tolerance) }
+  claim reports(periods, camp, limits, tolerance)
+}
+
+fn hours_at(camp: Camp) -> Hours {
+  claim every hour in 0..hours_per_day {
+    result[hour] == camp.hours[hour].map(weather => Spread.of(weather))
+  }
+
+  arrays.map(camp.hours, hour => hour.map(weather => Spread.of(weather)))
+}
+
+// Returns none unless the camp has a forecast for the same hours, and can be merged in each one.
+fn with_camp(hours: Hours, camp: Camp, limits: Limits, tolerance: Tolerance) -> Hours? {
+  claim if result is some(wider) {
+    are_within(wider, limits, tolerance) and includes(wider, camp) and every other: Camp {
+      if includes(hours, other) { includes(wider, other) }
+    }
+  }
+
+  var wider: Hours = [none; hours_per_day]
+  for hour in 0..hours_per_day {
+    if hours[hour] is none and camp.hours[hour] is none { continue }
+    spread = (try hours[hour]).join(Spread.of(try camp.hours[hour]))
+    if not spread.can_merge(limits, tolerance) { return none }
+    wider[hour] = spread
+  }
+
+  wider
+}
