@@ -1,0 +1,118 @@
+// Packs a day's periods into numbered messages, each of which can be read without the others.
+import time
+import ./wording { after_camps, between_bands, between_periods, heading }
+
+// One period in words, and the names of the camps that it's for.
+pub data Entry { camps: Text, period: Text }
+
+// `text` holds the entries from `first` up to `end`.
+pub data Message { first: Size, end: Size, text: Text } where first < end
+
+// The entry doesn't fit even in a message of its own.
+pub data TooLong { entry: Entry }
+
+// The entries in words. The first always names its camps, and the rest do when the camps change.
+pub spec fn body(entries: [Entry]) -> [u8] {
+  last = entries.last() else return []
+  earlier = entries[..entries.size - 1]
+  previous = earlier.last() else return last.camps + ": " + last.period
+  body(earlier)
+    + if previous.camps == last.camps {
+      ", " + last.period
+    } else {
+      "; " + last.camps + ": " + last.period
+    }
+}
+
+pub spec fn has_each_entry_once(messages: [Message], entry_count: Int) -> Bool {
+  every at in 0..entry_count {
+    messages.count(message => message.first <= at < message.end) == 1
+  }
+}
+
+pub fn pack(date: time.Date, entries: [Entry], max_chars: Size) -> List<Message> {
+  claim if succeeds {
+    has_each_entry_once(result, entries.size) and every at, message in result {
+      message.text.size <= max_chars
+        and message.end <= entries.size
+        and message.text
+          == heading(date, at + 1, result.size) + body(entries[message.first..message.end])
+    }
+  }
+
+  // The total is in each heading, so one with more digits leaves less room, and may grow again.
+  // It never shrinks, and it settles once its digits have.
+  var total = 1
+  loop {
+    messages = pack_with_total(date, entries, max_chars, total)
+    if messages.size == total { return messages }
+    total = messages.size
+  }
+}
+
+fn pack_with_total(
+  date: time.Date,
+  entries: [Entry],
+  max_chars: Size,
+  total: Int,
+) -> List<Message> {
+  claim if succeeds {
+    has_each_entry_once(result, entries.size) and every at, message in result {
+      message.text.size <= max_chars
+        and message.end <= entries.size
+        and message.text == heading(date, at + 1, total) + body(entries[message.first..message.end])
+    }
+  }
+
+  var messages = List<Message>(), first: Size = 0
+  while first < entries.size {
+    invariant every at in 0..entries.size {
+      messages.count(message => message.first <= at < message.end) == if at < first { 1 } else { 0 }
+    }
+
+    invariant every at, message in messages {
+      message.text.size <= max_chars
+        and message.end <= entries.size
+        and message.text == heading(date, at + 1, total) + body(entries[message.first..message.end])
+    }
+
+    message = fill(heading(date, messages.size + 1, total), entries, first, max_chars)
+    first = message.end
+    messages.push(message)
+  }
+
+  messages
+}
+
+// Makes one message, with as many of the entries from `first` on as fit.
+fn fill(opening: Str, entries: [Entry], first: Size, max_chars: Size) -> Message {
+  proved require first < entries.size
+  claim if succeeds {
+    result.first == first
+      and result.end <= entries.size
+      and result.text.size <= max_chars
+      and result.text == opening + body(entries[first..result.end])
+  }
+
+  var text = opening + entries[first].camps + after_camps + entries[first].period
+  if text.size > max_chars { fail TooLong { entry: entries[first] } }
+
+  var end: Size = first + 1
+  while end < entries.size {
+    invariant first < end <= entries.size and text.size <= max_chars
+    invariant text == opening + body(entries[first..end])
+
+    entry = entries[end]
+    more = if entry.camps == entries[end - 1].camps {
+      between_periods + entry.period
+    } else {
+      between_bands + entry.camps + after_camps + entry.period
+    }
+
+    if text.size + more.size > max_chars { break }
+    text.add(more)
+    end += 1
+  }
+
+  Message { first, end, text }
+}
