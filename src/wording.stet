@@ -1,6 +1,6 @@
 // The words of a message, as in
 //
-//     20May 1/3 Summit: 00-06h 35kph -28C, 06-24h 65kph -33C !WIND !COLD; C2+C1: 00-24h 9kph -12C 1cm/h
+//     20May 1/3 Summit: 00-06h 35kph -28C, 06-24h 65kph -29C !WIND; C2+C1: 00-24h 9kph -12C 1cm/h
 //
 // Every character is ASCII and in the basic SMS alphabet, so a size in bytes is what the device
 // counts.

@@ -1,0 +1,98 @@
+// These tests run the real main on a simulated machine.
+import server/scenarios { CommandResult, run_command, start_command }
+
+const limits = "--max-wind 40 --min-temp -30 --max-snow 2"
+const header = "time,camp,altitude_m,wind_kph,temp_c,snow_cm\n"
+
+const first_day = header + """
+  2027-05-20T05:00,C2,6400,12,-14,0.4
+  2027-05-20T06:00,C2,6400,14,-13,0
+  2027-05-20T05:00,C1,6065,10,-13,0.5
+  2027-05-20T06:00,C1,6065,11,-12,0.1
+  2027-05-20T05:00,Summit,8849,40,-29.5,0
+  2027-05-20T06:00,Summit,8849,40.1,-29.5,0
+
+  """
+
+const first_message = "20May 1/1 Summit: 05-06h 40kph -30C, 06-07h 41kph -30C !WIND; "
+  + "C2+C1: 05-07h 14kph -14C 0.5cm/h\n"
+
+const next_row = "2027-05-21T23:00,Summit,8849,20,-31,0\n"
+const next_message = "21May 1/1 Summit: 23-24h 20kph -31C !COLD\n"
+
+fn with_tool(scene: fn()) {
+  scenarios.run(main, autostart: false, files: [("forecast.csv", first_day)], scene)
+}
+
+fn refusal(exit_code: u8, message: Str, stdout: Str = "") -> CommandResult {
+  CommandResult { exit_code, stdout, stderr: "peakcast: {message}\n" }
+}
+
+test "reads a file or standard input" with scenarios {
+  with_tool(() => {
+    printed = CommandResult { stdout: first_message }
+    expect run_command("{limits} forecast.csv") == printed
+    expect run_command(limits, input: first_day) == printed
+    expect run_command("{limits} -", input: first_day) == printed
+
+    // As a spreadsheet saves it.
+    expect run_command(limits, input: "\u{feff}" + first_day.trim().replace("\n", "\r\n"))
+      == printed
+  })
+}
+
+test "each day has its own messages" with scenarios {
+  with_tool(() => {
+    expect run_command(limits, input: first_day + next_row)
+      == CommandResult { stdout: first_message + next_message }
+  })
+}
+
+test "a bad row stops the run, and nothing is printed for the day that it's in" with scenarios {
+  with_tool(() => {
+    start = first_day + next_row
+    expect run_command(limits, input: start + "2027-05-21T22:00,Summit,8849,,-31,0\n")
+      == refusal(1, "line 9: wind_kph has to be a number from 0 to 999", first_message)
+    expect run_command(limits, input: start + next_row)
+      == refusal(1, "line 9: this camp already has a forecast for this hour", first_message)
+    expect run_command(limits, input: start + "2027-05-20T07:00,Summit,8849,9,-9,0\n") == refusal(
+      1,
+      "line 9: this row comes after rows for 2027-05-21; sort the forecast by date",
+      first_message,
+    )
+    expect run_command(limits, input: start + "\"2027")
+      == refusal(1, "line 9: a quote isn't closed", first_message)
+  })
+}
+
+test "an empty forecast isn't taken for success" with scenarios {
+  with_tool(() => {
+    expect run_command(limits, input: each("", header)) == refusal(1, "the forecast has no rows")
+  })
+}
+
+test "a run that can't be set up exits with 2" with scenarios {
+  with_tool(() => {
+    expect run_command("{limits} x") == refusal(2, "\"x\": no such file or folder")
+    expect run_command("{limits} --chars 39 forecast.csv") == refusal(
+      2,
+      "2027-05-20: \"Summit: 06-07h 41kph -30C !WIND\" and its heading don't fit in --chars 39",
+    )
+    for arguments in [
+      "--max-wind 40 --min-temp -30",
+      "{limits} --chars 0",
+      "{limits} --max-snow 0.25",
+    ] {
+      result = run_command("{arguments} forecast.csv")
+      expect result.exit_code == 2 and result.stdout == ""
+    }
+  })
+}
+
+test "lost output exits with 3" with scenarios {
+  with_tool(() => {
+    process = start_command("{limits} forecast.csv")
+    process.close_output()
+    expect process.wait_for_exit(1m) == 3
+  })
+}
