@@ -1,11 +1,12 @@
 // Turns one day's forecast into its messages.
 import ./bands { Band, Detail, condenses, merge_camps }
 import ./days { Camp, Day, hours_per_day }
-import ./messages { Entry, Message, has_each_entry_once, pack }
+import ./messages { Entry, Message, TooLong, has_each_entry_once, pack }
+import ./spreads { Tolerance, widest_tolerance }
 import ./weather { Limits }
 import ./wording
 
-pub data Settings { limits: Limits, max_chars: Size }
+pub data Settings { limits: Limits, max_chars: Size, wanted_messages: Size }
 
 // A day's messages, and the steps that led to them.
 pub data Bulletin {
@@ -16,7 +17,10 @@ pub data Bulletin {
 }
 
 // Even with room to spare, weather as close as this isn't worth telling apart.
-const finest = Detail { summit: 3, below: 9 }
+const finest_tolerance = 3
+
+// The camps below the summit get this many times its tolerance.
+const below_factor = 3
 
 pub spec fn Bulletin.is_sound(self, day: Day, settings: Settings) -> Bool {
   condenses(@bands, day.camps, settings.limits, @detail)
@@ -25,11 +29,61 @@ pub spec fn Bulletin.is_sound(self, day: Day, settings: Settings) -> Bool {
     and every message in @messages { message.text.size <= settings.max_chars }
 }
 
+// Returns the most detailed bulletin that has no more messages than are wanted. If there's none,
+// it's the most detailed of those that have the fewest.
 pub fn compose(day: Day, settings: Settings) -> Bulletin {
-  claim if succeeds { result.is_sound(day, settings) }
+  claim if succeeds {
+    result.is_sound(day, settings) and result.detail.summit < result.detail.below
+  }
 
-  draft(day, settings, finest)
+  sharpen_summit(coarsen_to_fit(day, settings), day, settings)
 }
+
+fn coarsen_to_fit(day: Day, settings: Settings) -> Bulletin {
+  claim if succeeds {
+    result.is_sound(day, settings) and result.detail.summit < result.detail.below
+  }
+
+  var summit: Tolerance = finest_tolerance
+  var best = draft(day, settings, Detail { summit, below: summit * below_factor })
+  while best.messages.size > settings.wanted_messages and summit < widest_tolerance {
+    summit = next_tolerance(summit)
+
+    // Merging can add a digit to a period that only just fitted. Then this draft is no use.
+    coarser = draft(day, settings, Detail {
+      summit,
+      below: summit * below_factor,
+    }) catch TooLong(_) {
+      continue
+    }
+
+    if coarser.messages.size < best.messages.size { best = coarser }
+  }
+
+  best
+}
+
+// Spends any characters that are left over on the summit.
+fn sharpen_summit(take fitted: Bulletin, day: Day, settings: Settings) -> Bulletin {
+  proved require fitted.is_sound(day, settings)
+  claim result.is_sound(day, settings)
+  claim result.detail.summit <= old fitted.detail.summit
+    and result.detail.below == old fitted.detail.below
+
+  allowed = max(fitted.messages.size, settings.wanted_messages)
+  var summit: Tolerance = finest_tolerance
+  while summit < fitted.detail.summit {
+    detail = Detail { ..fitted.detail, summit }
+    summit = next_tolerance(summit)
+    sharper = draft(day, settings, detail) catch TooLong(_) { continue }
+    if sharper.messages.size <= allowed { return sharper }
+  }
+
+  fitted
+}
+
+// The steps are small where a day usually fits, and reach the widest tolerance in about 40.
+fn next_tolerance(tolerance: Tolerance) -> Tolerance { tolerance + 1 + tolerance / 8 }
 
 fn draft(day: Day, settings: Settings, detail: Detail) -> Bulletin {
   claim if succeeds { result.is_sound(day, settings) and result.detail == detail }

@@ -19,6 +19,7 @@ data Options {
   min_temp: Temperature,  // the lowest temperature that the team accepts
   max_snow: Snowfall,     // the most snow in an hour that the team accepts
   chars: Count = 160,     // the most characters in a message
+  messages: Count = 3,    // how many messages a day should fit in
 }
 
 Options is cli.Cli {
@@ -40,6 +41,7 @@ fn Options.settings(self) -> Settings {
   Settings {
     limits: Limits { max_wind: @max_wind, min_temperature: @min_temp, max_snow: @max_snow },
     max_chars: @chars,
+    wanted_messages: @messages,
   }
 }
 
@@ -87,6 +89,12 @@ fn print_day(day: Day, settings: Settings) {
   lines = bulletin.messages.map(message => message.text + "\n")
   io.write_stdout(lines.join("")) catch e {
     fail Failure { fault: :output, message: "the messages for {day.date} weren't all written: {e}" }
+  }
+
+  if lines.size > settings.wanted_messages {
+    io.print_error(
+      "peakcast: {day.date} takes {lines.size} messages, not {settings.wanted_messages}: nothing more can be merged safely"
+    )
   }
 }
 

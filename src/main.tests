@@ -48,6 +48,16 @@ test "each day has its own messages" with scenarios {
   })
 }
 
+test "a day that can't fit gets more messages, and a warning" with scenarios {
+  with_tool(() => {
+    expect run_command("{limits} --chars 70 --messages 1 forecast.csv") == CommandResult {
+      stdout: "20May 1/2 Summit: 05-06h 40kph -30C, 06-07h 41kph -30C !WIND\n"
+        + "20May 2/2 C2+C1: 05-07h 14kph -14C 0.5cm/h\n",
+      stderr: "peakcast: 2027-05-20 takes 2 messages, not 1: nothing more can be merged safely\n",
+    }
+  })
+}
+
 test "a bad row stops the run, and nothing is printed for the day that it's in" with scenarios {
   with_tool(() => {
     start = first_day + next_row

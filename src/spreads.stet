@@ -7,6 +7,9 @@ pub type Tolerance = Size
 
 const degree_weight = 3
 
+// No two figures are further apart than this.
+pub const widest_tolerance = 999
+
 // The range of some merged weather. Each figure in `mildest` and `worst` may be from another hour.
 pub data Spread { mildest: Weather, worst: Weather }
 

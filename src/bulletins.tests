@@ -1,0 +1,60 @@
+import time
+import ./weather { Weather }
+
+const limits = Limits { max_wind: 60, min_temperature: -30, max_snow: 2.0 }
+
+// A camp whose forecast begins with these winds, and has no hours after them.
+fn camp(name: Str, winds: [Int]) -> Camp {
+  var hours: [Weather?; hours_per_day] = [none; hours_per_day]
+  for hour, wind in winds { hours[hour] = Weather { wind, temperature: -20, snow: 0.0 } }
+  Camp { name, altitude: 0.0, hours }
+}
+
+fn composed(camps: [Camp], max_chars: Size, wanted_messages: Size) -> Text {
+  day = Day { date: time.Date { year: 2027, month: 5, day: 20 }, camps }
+  compose(day, Settings { limits, max_chars, wanted_messages }).messages
+    .map(message => message.text)
+    .join("\n")
+}
+
+const same_rise: List<Camp> = [camp("Top", [10, 20, 30]), camp("C1", [10, 20, 30])]
+
+test "detail is kept while there's room for it" {
+  rise = "00-01h 10kph -20C, 01-02h 20kph -20C, 02-03h 30kph -20C"
+  expect composed(same_rise, 160, 1) == "20May 1/1 Top: {rise}; C1: {rise}"
+  expect composed(same_rise, 70, 2) == "20May 1/2 Top: {rise}\n20May 2/2 C1: {rise}"
+}
+
+test "the lower camps give up their detail before the summit does" {
+  expect composed(same_rise, 93, 1)
+    == "20May 1/1 Top: 00-01h 10kph -20C, 01-02h 20kph -20C, 02-03h 30kph -20C; C1: 00-03h 30kph -20C"
+  expect composed(same_rise, 92, 1)
+    == "20May 1/1 Top: 00-02h 20kph -20C, 02-03h 30kph -20C; C1: 00-03h 30kph -20C"
+  expect composed(same_rise, 55, 1) == "20May 1/1 Top: 00-03h 30kph -20C; C1: 00-03h 30kph -20C"
+}
+
+test "characters that are left over go to the summit" {
+  // C1 only merges at a tolerance that would merge the summit too.
+  expect composed([camp("Top", [10, 15]), camp("C1", [10, 60, 10])], 74, 1)
+    == "20May 1/1 Top: 00-01h 10kph -20C, 01-02h 15kph -20C; C1: 00-03h 60kph -20C"
+}
+
+test "the widest gap on one side of a limit is merged if it has to be" {
+  expect composed([camp("Top", [61, 999])], 40, 1) == "20May 1/1 Top: 00-02h 999kph -20C !WIND"
+}
+
+test "a calm window gets a message of its own before it's lost" {
+  expect composed([camp("Top", [90, 61, 60, 61])], 40, 1) == """
+    20May 1/3 Top: 00-02h 90kph -20C !WIND
+    20May 2/3 Top: 02-03h 60kph -20C
+    20May 3/3 Top: 03-04h 61kph -20C !WIND
+    """
+}
+
+test "hours stay apart if their merged period would be too long" {
+  var top = camp("Top", [])
+  top.hours[0] = Weather { wind: 50, temperature: -9, snow: 0.0 }
+  top.hours[1] = Weather { wind: 5, temperature: -20, snow: 0.0 }
+  expect composed([top], 31, 1)
+    == "20May 1/2 Top: 00-01h 50kph -9C\n20May 2/2 Top: 01-02h 5kph -20C"
+}
