@@ -6,7 +6,7 @@ import ./spreads { Tolerance, widest_tolerance }
 import ./weather { Limits }
 import ./wording
 
-pub data Settings { limits: Limits, max_chars: Size, wanted_messages: Size }
+pub data Settings { limits: Limits, max_chars: Int, wanted_messages: Int }
 
 // A day's messages, and the steps that led to them.
 pub data Bulletin {

@@ -10,7 +10,7 @@ fn camp(name: Str, winds: [Int]) -> Camp {
   Camp { name, altitude: 0.0, hours }
 }
 
-fn composed(camps: [Camp], max_chars: Size, wanted_messages: Size) -> Text {
+fn composed(camps: [Camp], max_chars: Int, wanted_messages: Int) -> Text {
   day = Day { date: time.Date { year: 2027, month: 5, day: 20 }, camps }
   compose(day, Settings { limits, max_chars, wanted_messages }).messages
     .map(message => message.text)

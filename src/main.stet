@@ -9,7 +9,7 @@ import ./messages { TooLong }
 import ./rows { BadRow, RowReader }
 import ./weather { Limits, Snowfall, Temperature, Wind }
 
-type Count = Size where it >= 1, "has to be at least 1"
+type Count = Int where it >= 1
 
 // Condenses an hourly mountain forecast into a few short messages for each day. The forecast is
 // CSV, with the columns time,camp,altitude_m,wind_kph,temp_c,snow_cm.

@@ -99,6 +99,15 @@ test "a run that can't be set up exits with 2" with scenarios {
   })
 }
 
+test "the counts may be anything from 1 up, as the help says" with scenarios {
+  with_tool(() => {
+    expect run_command("--help").stdout.count("(at least 1)") == 2
+    huge = Int.max_value()
+    expect run_command("{limits} --chars {huge} --messages {huge} forecast.csv")
+      == CommandResult { stdout: first_message }
+  })
+}
+
 test "lost output exits with 3" with scenarios {
   with_tool(() => {
     process = start_command("{limits} forecast.csv")

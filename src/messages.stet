@@ -30,7 +30,7 @@ pub spec fn has_each_entry_once(messages: [Message], entry_count: Int) -> Bool {
   }
 }
 
-pub fn pack(date: time.Date, entries: [Entry], max_chars: Size) -> List<Message> {
+pub fn pack(date: time.Date, entries: [Entry], max_chars: Int) -> List<Message> {
   claim if succeeds {
     has_each_entry_once(result, entries.size) and every at, message in result {
       message.text.size <= max_chars
@@ -50,12 +50,7 @@ pub fn pack(date: time.Date, entries: [Entry], max_chars: Size) -> List<Message>
   }
 }
 
-fn pack_with_total(
-  date: time.Date,
-  entries: [Entry],
-  max_chars: Size,
-  total: Int,
-) -> List<Message> {
+fn pack_with_total(date: time.Date, entries: [Entry], max_chars: Int, total: Int) -> List<Message> {
   claim if succeeds {
     has_each_entry_once(result, entries.size) and every at, message in result {
       message.text.size <= max_chars
@@ -85,7 +80,7 @@ fn pack_with_total(
 }
 
 // Makes one message, with as many of the entries from `first` on as fit.
-fn fill(opening: Str, entries: [Entry], first: Size, max_chars: Size) -> Message {
+fn fill(opening: Str, entries: [Entry], first: Size, max_chars: Int) -> Message {
   proved require first < entries.size
   claim if succeeds {
     result.first == first

@@ -6,7 +6,7 @@ const entries: List<Entry> = [
   Entry { camps: "C2+C1", period: "all day" },
 ]
 
-fn packed(given: [Entry], max_chars: Size) -> Text {
+fn packed(given: [Entry], max_chars: Int) -> Text {
   pack(date, given, max_chars).map(message => message.text).join("\n")
 }
 

@@ -40,6 +40,6 @@ const longest_period_size = period_text(
 ).size
 
 // How long a band's names can be and still leave room for a period, whatever its weather.
-pub fn name_room(date: time.Date, max_total: Int, max_chars: Size) -> Int {
+pub fn name_room(date: time.Date, max_total: Int, max_chars: Int) -> Int {
   max_chars - heading(date, max_total, max_total).size - after_camps.size - longest_period_size
 }
