@@ -1,5 +1,6 @@
 // These tests run the real main on a simulated machine.
-import server/scenarios { CommandResult, run_command, start_command }
+import server/scenarios { CommandResult, becomes_true, run_command, start_command }
+import ./climber
 
 const limits = "--max-wind 40 --min-temp -30 --max-snow 2"
 const header = "time,camp,altitude_m,wind_kph,temp_c,snow_cm\n"
@@ -45,6 +46,50 @@ test "each day has its own messages" with scenarios {
   with_tool(() => {
     expect run_command(limits, input: first_day + next_row)
       == CommandResult { stdout: first_message + next_message }
+  })
+}
+
+test "a day is printed as soon as the next begins" with scenarios {
+  with_tool(() => {
+    process = start_command(limits)
+    process.type_text(first_day + next_row)
+    expect becomes_true(1s, () => process.stdout() == first_message)
+
+    process.close_input()
+    expect process.wait_for_exit(1s) == 0
+    expect process.stdout() == first_message + next_message
+  })
+}
+
+// Any period of these forecasts fits in 70 characters.
+type Chars = Int where 70 <= it <= 250
+type Wanted = Int where 1 <= it <= 20
+
+test "each message, read alone, is true to the forecast" (seed: u64, chars: Chars, wanted: Wanted)
+    with scenarios {
+  forecast = climber.random_forecast(seed)
+  with_tool(() => {
+    result = run_command(
+      "{climber.limit_options} --chars {chars} --messages {wanted}",
+      input: forecast.csv,
+    )
+    expect result.exit_code == 0
+    forecast.check_messages(result.stdout, chars)
+
+    // Each day that takes too many messages gets one warning.
+    expect result.stderr.lines().size == result.stdout.count(" {wanted + 1}/")
+  })
+}
+
+test "damaged input is read or refused, and nothing panics" (position: u16, new_byte: u8?)
+    with scenarios {
+  var input = copy first_day.bytes
+  at = Int(position) % input.size
+  if new_byte is some(byte) { input[at] = byte } else { input.truncate(at) }
+  with_tool(() => {
+    scenarios.write_file("damaged.csv", input)
+    result = run_command("{limits} damaged.csv")
+    expect result.exit_code == if result.stderr.is_empty() { 0 } else { 1 }
   })
 }
 
