@@ -1,0 +1,44 @@
+#!/bin/sh
+# Runs the built program, $PROGRAM, on the README's example and on large forecasts.
+set -eu
+examples=$(dirname "$0")/../examples
+
+condense() { "$PROGRAM" --max-wind 40 --min-temp -30 --max-snow 2 "$@"; }
+
+# Prints a stormy forecast for $1 days at $2 camps.
+forecast() {
+  awk -v days="$1" -v camps="$2" 'BEGIN {
+    print "time,camp,altitude_m,wind_kph,temp_c,snow_cm"
+    for (day = 0; day < days; day++) for (hour = 0; hour < 24; hour++) for (camp = 0; camp < camps; camp++)
+      printf "%d-05-%02dT%02d:00,C%d,%d,%.1f,%.1f,%.1f\n", 2027 + int(day / 31), 1 + day % 31, hour,
+        camp, 4000 + camp, 35 + 30 * sin(day + hour / 3 + camp / 9), -25 + 9 * sin(hour / 4 + camp / 9),
+        1.2 + 1.1 * sin(day * 3 + hour / 2)
+  }'
+}
+
+# Checks that no message is too long, and that the periods' hours add up to $1 for all camps.
+check_messages() {
+  awk -v expected="$1" '
+    length($0) > 160 { print "too long: " $0; failed = 1 }
+    {
+      for (i = 3; i <= NF; i++) {
+        if ($i ~ /:$/) camps = split($i, names, "+")
+        if ($i ~ /^[0-9][0-9]-[0-9][0-9]h$/) hours += camps * (substr($i, 4, 2) - substr($i, 1, 2))
+      }
+    }
+    END { if (hours != expected) print hours " hours, not " expected; exit failed || hours != expected }
+  ' messages
+}
+
+condense "$examples/everest.csv" > messages
+diff "$examples/everest.txt" messages
+
+forecast 3650 6 | condense > messages 2> warnings
+check_messages $((3650 * 6 * 24))
+
+forecast 1 4000 | condense > messages 2> warnings
+check_messages $((4000 * 24))
+
+code=0
+condense "$examples/everest.csv" > /dev/full 2> error || code=$?
+[ "$code" = 3 ] || { echo "a full disk gave exit code $code"; exit 1; }
