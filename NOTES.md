@@ -7,6 +7,8 @@
   has to be in the team's own time, in whole hours, and a time with a zone is refused.
 - **What are the team's limits?** The brief gives none. They have to be given on each run, since a
   default could pass an hour as safe that the team wouldn't.
+- **How unlike may "similar" weather be?** As unlike as it takes to fit `--messages`, on one side of
+  every limit. So with few messages, base camp may be told the cold of a camp far above it.
 
 ## Rules that must always hold
 1. No message is longer than the device allows.
@@ -16,5 +18,24 @@
    dangerous spell and no calm window is lost.
 5. Any one message makes sense if the others are lost: it has its date, its number out of how many,
    its camps, its hours and its units.
-6. The summit is never merged with another camp, and its hours are held to a tighter tolerance.
-7. Only one day is held at a time, and a day is printed whole or not at all.
+6. The summit is never merged with another camp, and its weather is followed more closely.
+7. Only one day is held at a time, and nothing is printed for the day being held when a row is bad.
+
+## Other rules
+- Wind is rounded up to a whole km/h, temperature down to a whole degree, and snow up to 0.1 cm, from
+  the first 15 or so digits. Limits are in the same steps, so rounding never crosses one.
+- Wind has to be from 0 to 999, temperature from -99 to 99 and snow from 0 to 99.9, which keeps out
+  kelvins and marks such as -9999. A blank figure is refused, so leave out the row of an unknown hour.
+- A camp's name has only ASCII letters, digits, spaces and `- . _ '`, since a device may count other
+  characters as several. It's matched exactly, and never shortened.
+- Columns may be in any order, and others are ignored. A time may have a space for its `T`.
+- A second row for a camp's hour, a second altitude for it within a day, and no rows at all are errors.
+- A day ends at the first row with a later date, or at the end of the input, with or without a
+  newline. So a forecast that's cut short, or sorted by camp, can print an incomplete day. Days that
+  were printed before an error stay printed, so check the exit code before sending.
+- Each day has its own camps and its own summit. Camps at the same altitude are in order of name.
+- Even with room to spare, the summit's hours merge within 3 km/h, 1 degree and 0.3 cm, and other
+  camps' within three times that.
+- Camps merge only with their neighbors in altitude, and only for a whole day. They need forecasts
+  for the same hours, on the same side of each limit, and names that leave room for any period.
+- Periods end at midnight, so a spell that runs past it appears in both days.
