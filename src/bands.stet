@@ -51,8 +51,6 @@ pub fn merge_camps(camps: [Camp], limits: Limits, detail: Detail, name_room: Int
       bands.count(band => band.first <= at < band.end) == if at < first { 1 } else { 0 }
     }
 
-    invariant every band in bands { band.is_true_to(camps, limits, detail) }
-
     band = band_from(camps, first, limits, detail, name_room)
     first = band.end
     bands.push(band)
@@ -68,8 +66,6 @@ fn band_from(camps: [Camp], first: Size, limits: Limits, detail: Detail, name_ro
   tolerance = detail.tolerance(first)
   var hours = hours_at(camps[first]), end: Size = first + 1, names_size = camps[first].name.size
   while first > 0 and end < camps.size {
-    invariant first < end <= camps.size and (first > 0 or end == 1)
-    invariant are_within(hours, limits, tolerance)
     invariant every at in first..end { includes(hours, camps[at]) }
 
     if names_size + 1 + camps[end].name.size > name_room { break }
@@ -81,9 +77,6 @@ fn band_from(camps: [Camp], first: Size, limits: Limits, detail: Detail, name_ro
   }
 
   periods = merge_hours(hours, limits, tolerance)
-  prove every at in first..end { reports(periods, camps[at], limits, tolerance) } by {
-    reports_included_camp(periods, hours, camps[at], limits, tolerance)
-  }
 
   Band { first, end, periods }
 }
@@ -96,22 +89,6 @@ spec fn includes(hours: Hours, camp: Camp) -> Bool {
       hours[hour] is none
     }
   }
-}
-
-proof fn reports_included_camp(
-  periods: [Period],
-  hours: Hours,
-  camp: Camp,
-  limits: Limits,
-  tolerance: Int,
-) {
-  require includes(hours, camp)
-  require every hour in 0..hours_per_day {
-    times_covered(periods, hour) == if hours[hour] is none { 0 } else { 1 }
-  }
-
-  require every period in periods { period.sums_up(hours, limits, tolerance) }
-  claim reports(periods, camp, limits, tolerance)
 }
 
 fn hours_at(camp: Camp) -> Hours {

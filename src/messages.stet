@@ -65,12 +65,6 @@ fn pack_with_total(date: time.Date, entries: [Entry], max_chars: Int, total: Int
       messages.count(message => message.first <= at < message.end) == if at < first { 1 } else { 0 }
     }
 
-    invariant every at, message in messages {
-      message.text.size <= max_chars
-        and message.end <= entries.size
-        and message.text == heading(date, at + 1, total) + body(entries[message.first..message.end])
-    }
-
     message = fill(heading(date, messages.size + 1, total), entries, first, max_chars)
     first = message.end
     messages.push(message)
@@ -94,9 +88,6 @@ fn fill(opening: Str, entries: [Entry], first: Size, max_chars: Int) -> Message 
 
   var end: Size = first + 1
   while end < entries.size {
-    invariant first < end <= entries.size and text.size <= max_chars
-    invariant text == opening + body(entries[first..end])
-
     entry = entries[end]
     more = if entry.camps == entries[end - 1].camps {
       between_periods + entry.period

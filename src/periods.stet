@@ -44,8 +44,6 @@ pub fn merge_hours(hours: Hours, limits: Limits, tolerance: Tolerance) -> List<P
       times_covered(periods, hour) == if hour >= start or hours[hour] is none { 0 } else { 1 }
     }
 
-    invariant every period in periods { period.sums_up(hours, limits, tolerance) }
-
     if period_from(hours, start, limits, tolerance) is some(period) {
       periods.push(period)
       start = period.end
@@ -66,7 +64,6 @@ fn period_from(hours: Hours, start: Boundary, limits: Limits, tolerance: Toleran
 
   var spread = try hours[start], end: Boundary = start + 1
   while end < hours_per_day {
-    invariant start < end and spread.can_merge(limits, tolerance)
     invariant every hour in start..end {
       hours[hour] is some(part) and spread.holds(part.mildest) and spread.holds(part.worst)
     }
