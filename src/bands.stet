@@ -1,5 +1,4 @@
 // Merges camps at neighboring altitudes into bands, which share their periods all day.
-import arrays
 import ./days { Camp, hours_per_day }
 import ./periods { Hours, Period, are_within, merge_hours, times_covered }
 import ./spreads { Spread, Tolerance, stands_for }
@@ -96,7 +95,9 @@ fn hours_at(camp: Camp) -> Hours {
     result[hour] == camp.hours[hour].map(weather => Spread.of(weather))
   }
 
-  arrays.map(camp.hours, hour => hour.map(weather => Spread.of(weather)))
+  var hours: Hours = [none; hours_per_day]
+  for hour, forecast in camp.hours { hours[hour] = forecast.map(weather => Spread.of(weather)) }
+  hours
 }
 
 // Returns none unless the camp has a forecast for the same hours, and can be merged in each one.
