@@ -1,7 +1,7 @@
 // Turns one day's forecast into its messages.
 import ./bands { Band, Detail, condenses, merge_camps }
 import ./days { Camp, Day, hours_per_day }
-import ./messages { Entry, Message, TooLong, has_each_entry_once, pack }
+import ./messages { Entry, Message, TooLong, carries, pack }
 import ./spreads { Tolerance, widest_tolerance }
 import ./weather { Limits }
 import ./wording
@@ -25,8 +25,7 @@ const below_factor = 3
 pub spec fn Bulletin.is_sound(self, day: Day, settings: Settings) -> Bool {
   condenses(@bands, day.camps, settings.limits, @detail)
     and @entries.size == @bands.sum(band => band.periods.size)
-    and has_each_entry_once(@messages, @entries.size)
-    and every message in @messages { message.text.size <= settings.max_chars }
+    and carries(@messages, day.date, @entries, settings.max_chars, @messages.size)
 }
 
 // Returns the most detailed bulletin that has no more messages than are wanted. If there's none,

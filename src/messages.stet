@@ -24,21 +24,26 @@ pub spec fn body(entries: [Entry]) -> [u8] {
     }
 }
 
-pub spec fn has_each_entry_once(messages: [Message], entry_count: Int) -> Bool {
-  every at in 0..entry_count {
+// Each entry is in one message, and each message is a heading and its entries, within the limit.
+pub spec fn carries(
+  messages: [Message],
+  date: time.Date,
+  entries: [Entry],
+  max_chars: Int,
+  total: Int,
+) -> Bool {
+  (every at in 0..entries.size {
     messages.count(message => message.first <= at < message.end) == 1
-  }
+  })
+    and every at, message in messages {
+      message.text.size <= max_chars
+        and message.end <= entries.size
+        and message.text == heading(date, at + 1, total) + body(entries[message.first..message.end])
+    }
 }
 
 pub fn pack(date: time.Date, entries: [Entry], max_chars: Int) -> List<Message> {
-  claim if succeeds {
-    has_each_entry_once(result, entries.size) and every at, message in result {
-      message.text.size <= max_chars
-        and message.end <= entries.size
-        and message.text
-          == heading(date, at + 1, result.size) + body(entries[message.first..message.end])
-    }
-  }
+  claim if succeeds { carries(result, date, entries, max_chars, result.size) }
 
   // The total is in each heading, so one with more digits leaves less room, and may grow again.
   // It never shrinks, and it settles once its digits have.
@@ -51,13 +56,7 @@ pub fn pack(date: time.Date, entries: [Entry], max_chars: Int) -> List<Message> 
 }
 
 fn pack_with_total(date: time.Date, entries: [Entry], max_chars: Int, total: Int) -> List<Message> {
-  claim if succeeds {
-    has_each_entry_once(result, entries.size) and every at, message in result {
-      message.text.size <= max_chars
-        and message.end <= entries.size
-        and message.text == heading(date, at + 1, total) + body(entries[message.first..message.end])
-    }
-  }
+  claim if succeeds { carries(result, date, entries, max_chars, total) }
 
   var messages = List<Message>(), first: Size = 0
   while first < entries.size {
