@@ -37,7 +37,7 @@ any order. Each day is printed as soon as the next begins, so memory doesn't gro
 | `--messages N` | How many messages a day should fit in, 3 by default. More buys more detail. |
 
 To fit a day, it merges more and more freely. The highest camp is the summit, which stays on its
-own, is followed at least three times as closely as the others, and gets any characters left over.
+own, is followed three times as closely as the others, and more closely still if there's room left.
 If the crossings of the limits need more messages than `--messages`, they get them, with a warning.
 
 It exits with 1 for a mistake in the forecast, with 2 for a wrong option, a file that can't be read
@@ -54,7 +54,7 @@ Whenever a day's messages are made, from its figures as they were read:
 
 ## What's only tested
 - Reading the CSV, rounding its figures, sorting it into days and camps, and printing.
-- The words themselves: that headings, names, hours, figures and warnings say what's in the periods.
+- Putting periods into words: that the dates, names, hours, figures and `!` marks are the right ones.
   A separate reader checks the printed messages for generated forecasts, one at a time, against the
   unrounded input.
 - That a day does get its messages, that it fits `--messages` when it can, and that spare characters
