@@ -24,6 +24,23 @@ test "a snowfall in tenths is read exactly" {
   }
 }
 
+type Thousandths = Int where 0 <= it <= 99_000
+
+test "figures with many digits are rounded as integers would be" (thousandths: Thousandths) {
+  text = "{thousandths / 1000}.{(thousandths % 1000).zero_pad(3)}"
+  expect read_wind(text) == thousandths.ceil_div(1000)
+  expect read_temperature(text) == thousandths / 1000
+  expect read_temperature("-{text}") == -thousandths.ceil_div(1000)
+  expect read_snowfall(text)?.units == thousandths.ceil_div(100)
+}
+
+test "each range is read up to its ends, and no further" {
+  expect read_wind("999") == 999 and read_wind("999.01") is none
+  expect read_temperature("-99") == -99 and read_temperature("-99.01") is none
+  expect read_temperature("99.9") == 99 and read_temperature("100") is none
+  expect read_snowfall("99.9") == 99.9 and read_snowfall("99.91") is none
+}
+
 test "what isn't a number is refused" {
   text = each("", "calm", "NaN", "inf", "-inf", "1e999", "-9999", "9999", "1,5")
   expect read_wind(text) is none and read_temperature(text) is none and read_snowfall(text) is none
