@@ -1,15 +1,40 @@
 // Gathers rows into days, and holds only the latest.
 import time
-import ./rows { Row }
+import ./rows { Altitude, Row }
 import ./weather { Weather }
 
 pub const hours_per_day = 24
 
 // An hour that has no forecast is none.
-pub data Camp { name: Text, altitude: F64, hours: [Weather?; hours_per_day] }
+pub data Camp { name: Text, altitude: Altitude, hours: [Weather?; hours_per_day] }
 
 // The camps are in order from the highest down, so the first is the summit.
 pub data Day { date: time.Date, camps: List<Camp> }
+
+// The day has each of the rows at its own camp and hour, and nothing else.
+pub spec fn Day.is_made_of(self, rows: [Row]) -> Bool {
+  (every row in rows {
+    row.date == @date and any camp in @camps { camp.has(row) }
+  })
+    and (every camp in @camps { camp.comes_from(rows) })
+    and every at, camp in @camps {
+      every lower in at + 1..@camps.size {
+        camp.name != @camps[lower].name and camp.altitude >= @camps[lower].altitude
+      }
+    }
+}
+
+pub spec fn Camp.has(self, row: Row) -> Bool {
+  @name == row.camp and @altitude == row.altitude and @hours[row.hour] == row.weather
+}
+
+pub spec fn Camp.comes_from(self, rows: [Row]) -> Bool {
+  (any row in rows { row.camp == @name }) and every hour in 0..hours_per_day {
+    if @hours[hour] is not none {
+      any row in rows { row.camp == @name and row.hour == hour }
+    }
+  }
+}
 
 pub type Conflict = earlier_day(time.Date) | repeated_hour | different_altitude
 
@@ -21,12 +46,45 @@ pub fn Conflict.message(self) -> Text {
   }
 }
 
-pub type DayGatherer { date: time.Date? = none, camps: Map<Text, Camp> = Map() }
+pub spec fn contradicts(row: Row, earlier: Row) -> Bool {
+  row.date < earlier.date
+    or row.date == earlier.date
+      and row.camp == earlier.camp
+      and (row.hour == earlier.hour or row.altitude != earlier.altitude)
+}
 
-pub fn DayGatherer.new() -> DayGatherer { DayGatherer {} }
+pub type DayGatherer {
+  date: time.Date? = none,
+  camps: Map<Text, Camp> = Map(),
+  pub readonly held: ProofOnly<List<Row>> = proof_only([]),  // the rows that aren't in a Day yet
+}
+  claim (@date is none) == (@held.size == 0)
+  claim every row in @held {
+    @date == row.date and @camps.get(row.camp) is some(camp) and camp.has(row)
+  }
+  claim every name, camp in @camps { camp.name == name and camp.comes_from(@held) }
+
+pub fn DayGatherer.new() -> DayGatherer {
+  claim result.held.size == 0
+
+  DayGatherer {}
+}
 
 // If the row begins a new day, this returns the day before it, which is now complete.
 pub fn DayGatherer.add(edit self, row: Row) -> Day? {
+  claim fails == any earlier in old @held { contradicts(row, earlier) }
+  claim if succeeds {
+    (result is not none) == any earlier in old @held { earlier.date != row.date }
+  }
+
+  claim if succeeds {
+    if result is some(day) {
+      day.is_made_of(old @held) and identical(@held, [row])
+    } else {
+      identical(@held, old @held + [row])
+    }
+  }
+
   if @date is some(latest) and row.date < latest { fail Conflict.earlier_day(latest) }
   finished = if @date == row.date { none } else { @finish() }
   @date = row.date
@@ -40,14 +98,19 @@ pub fn DayGatherer.add(edit self, row: Row) -> Day? {
   if camp.altitude != row.altitude { fail Conflict.different_altitude }
   if camp.hours[row.hour] is not none { fail Conflict.repeated_hour }
   camp.hours[row.hour] = row.weather
+  @held = proof_only(@held + [row])
   finished
 }
 
 // Gives up the day that's being held, if there is one.
 pub fn DayGatherer.finish(edit self) -> Day? {
+  claim (result is none) == ((old @held).size == 0) and @held.size == 0
+  claim if result is some(day) { day.is_made_of(old @held) }
+
   date = try @date.take()
   var camps = @camps.values()
   @camps.clear()
+  @held = proof_only([])
   camps.sort_by(camp => (-camp.altitude, camp.name[..]))
   Day { date, camps }
 }

@@ -10,7 +10,9 @@ const name_characters =
 
 const columns: List<Text> = ["time", "camp", "altitude_m", "wind_kph", "temp_c", "snow_cm"]
 
-pub data Row { date: time.Date, hour: time.Hour, camp: Text, altitude: F64, weather: Weather }
+pub type Altitude = F64 where it.is_finite()  // in meters
+
+pub data Row { date: time.Date, hour: time.Hour, camp: Text, altitude: Altitude, weather: Weather }
 
 pub type BadRow =
   | not_csv(csv.ErrorKind)
@@ -57,8 +59,8 @@ fn RowReader.row(self) -> Row {
   (date, hour) = read_hour(@cell("time")) else fail BadRow.time
   camp = @cell("camp")
   if camp.is_empty() or not camp.bytes.all(c => name_characters.has(c)) { fail BadRow.camp }
-  altitude = @cell("altitude_m").to_float() else fail BadRow.altitude
-  if not altitude.is_finite() { fail BadRow.altitude }
+  meters = @cell("altitude_m").to_float() else fail BadRow.altitude
+  altitude = Altitude.of(meters) else fail BadRow.altitude
   wind = weather.read_wind(@cell("wind_kph")) else fail BadRow.wind
   temperature = weather.read_temperature(@cell("temp_c")) else fail BadRow.temperature
   snow = weather.read_snowfall(@cell("snow_cm")) else fail BadRow.snow
