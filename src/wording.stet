@@ -13,19 +13,68 @@ pub const after_camps = ": "
 pub const between_periods = ", "
 pub const between_bands = "; "
 
+// These three are the README's "Reading a message", for the claims to hold the code to.
+pub spec fn heading_words(date: time.Date, number: Int, total: Int) -> [u8] {
+  month = "JanFebMarAprMayJunJulAugSepOctNovDec".bytes[date.month * 3 - 3..date.month * 3]
+  decimal(date.day) + month + " " + signed_decimal(number) + "/" + signed_decimal(total) + " "
+}
+
+pub spec fn names_words(camps: [Camp]) -> [u8] {
+  last = camps.last() else return []
+  if camps.size == 1 { return last.name }
+  names_words(camps[..camps.size - 1]) + "+" + last.name
+}
+
+pub spec fn period_words(period: Period, limits: Limits) -> [u8] {
+  zero_padded(period.start, 2)
+    + "-"
+    + zero_padded(period.end, 2)
+    + "h"
+    + weather_words(period.worst, limits)
+}
+
+pub spec fn weather_words(shown: Weather, limits: Limits) -> [u8] {
+  " "
+    + decimal(shown.wind)
+    + "kph"
+    + " "
+    + signed_decimal(shown.temperature)
+    + "C"
+    + snow_words(shown.snow.units)
+    + (if shown.wind > limits.max_wind { " !WIND" } else { "" })
+    + (if shown.temperature < limits.min_temperature { " !COLD" } else { "" })
+    + (if shown.snow > limits.max_snow { " !SNOW" } else { "" })
+}
+
+pub spec fn snow_words(tenths: Size) -> [u8] {
+  if tenths == 0 { return [] }
+  if tenths % 10 == 0 { return " " + decimal(tenths / 10) + "cm/h" }
+  " " + decimal(tenths / 10) + "." + decimal(tenths % 10) + "cm/h"
+}
+
 pub fn heading(date: time.Date, number: Int, total: Int) -> Text {
+  claim result == heading_words(date, number, total)
+
   "{date.day}{time.month_names[date.month - 1].first_bytes(3)} {number}/{total} "
 }
 
-pub fn camp_names(camps: [Camp]) -> Text { camps.map(camp => camp.name[..]).join("+") }
+pub fn camp_names(camps: [Camp]) -> Text {
+  claim result == names_words(camps)
+
+  camps.map(camp => camp.name[..]).join("+")
+}
 
 pub fn period_text(period: Period, limits: Limits) -> Text {
+  claim result == period_words(period, limits)
+
   worst = period.worst
   hazards = limits.hazards(worst)
   var text =
     "{period.start.zero_pad(2)}-{period.end.zero_pad(2)}h {worst.wind}kph {worst.temperature}C"
   if worst.snow > 0 {
-    text.add(" {worst.snow.text().without_trailing_zeros()}cm/h")
+    text.add(" {worst.snow.units / 10}")
+    if worst.snow.units % 10 > 0 { text.add(".{worst.snow.units % 10}") }
+    text.add("cm/h")
   }
 
   if hazards.wind { text.add(" !WIND") }
