@@ -9,11 +9,13 @@ import ./days { Camp }
 import ./periods { Period }
 import ./weather { Limits, Weather }
 
+part proofs/wording
+
 pub const after_camps = ": "
 pub const between_periods = ", "
 pub const between_bands = "; "
 
-// These three are the README's "Reading a message", for the claims to hold the code to.
+// These are the README's "Reading a message", for the claims to hold the code to.
 pub spec fn heading_words(date: time.Date, number: Int, total: Int) -> [u8] {
   month = "JanFebMarAprMayJunJulAugSepOctNovDec".bytes[date.month * 3 - 3..date.month * 3]
   decimal(date.day) + month + " " + signed_decimal(number) + "/" + signed_decimal(total) + " "
@@ -91,4 +93,40 @@ const longest_period_size = period_text(
 // How long a band's names can be and still leave room for a period, whatever its weather.
 pub fn name_room(date: time.Date, max_total: Int, max_chars: Int) -> Int {
   max_chars - heading(date, max_total, max_total).size - after_camps.size - longest_period_size
+}
+
+// A climber who goes through a period's text word by word gets its own hours and figures, and meets
+// a limit's mark just when the period is beyond that limit.
+pub proof fn period_reads_back(period: Period, limits: Limits) {
+  spec words = period_words(period, limits).parts(' ')
+  claim words.size >= 3 and words[0].size == 6
+  claim number_before("-", words[0][..3]) == period.start
+  claim number_before("h", words[0][3..]) == period.end
+  claim number_before("kph", words[1]) == period.worst.wind
+  claim number_before("C", words[2]) == period.worst.temperature
+  claim if period.worst.snow > 0 {
+    words.size >= 4 and tenths_before("cm/h", words[3]) == period.worst.snow.units
+  } else {
+    every word in words[3..] { word.starts_with("!") }
+  }
+
+  claim words.has("!WIND") == (period.worst.wind > limits.max_wind)
+  claim words.has("!COLD") == (period.worst.temperature < limits.min_temperature)
+  claim words.has("!SNOW") == (period.worst.snow > limits.max_snow)
+
+  period_splits(period, limits)
+  snow_reads_back(period.worst.snow.units)
+}
+
+// The number in a word such as 38kph.
+pub spec fn number_before(unit: [u8], word: [u8]) -> Int? {
+  if word.size < unit.size or word[word.size - unit.size..] != unit { return none }
+  parsed_int(word[..word.size - unit.size])
+}
+
+// The same for a word such as 1.2cm/h or 2cm/h, in tenths.
+pub spec fn tenths_before(unit: [u8], word: [u8]) -> Int? {
+  point = word.size - unit.size - 2
+  if point < 0 or word[point] != '.' { return 10 * try number_before(unit, word) }
+  10 * (try parsed_int(word[..point])) + (try number_before(unit, word[point + 1..]))
 }
