@@ -1,8 +1,10 @@
 // Turns one day's forecast into its messages.
+import time
 import ./bands { Band, Detail, condenses, merge_camps }
-import ./days { Camp, Day, hours_per_day }
+import ./days { Day, hours_per_day }
 import ./messages { Entry, Message, TooLong, carries, pack }
-import ./spreads { Tolerance, widest_tolerance }
+import ./reports { are_worded, entries_for, reports_are_true, reports_in }
+import ./spreads { Tolerance, is_on_same_sides, never_understates, widest_tolerance }
 import ./weather { Limits }
 import ./wording
 
@@ -24,8 +26,33 @@ const below_factor = 3
 
 pub spec fn Bulletin.is_sound(self, day: Day, settings: Settings) -> Bool {
   condenses(@bands, day.camps, settings.limits, @detail)
-    and @entries.size == @bands.sum(band => band.periods.size)
+    and are_worded(@entries, reports_in(@bands), day.camps, settings.limits)
     and carries(@messages, day.date, @entries, settings.max_chars, @messages.size)
+}
+
+// Rules 2 to 4, from where a climber stands: at one camp, in one hour.
+pub proof fn each_hour_is_told_once(
+  bulletin: Bulletin,
+  day: Day,
+  settings: Settings,
+  camp: Size,
+  hour: time.Hour,
+) {
+  require bulletin.is_sound(day, settings), camp < day.camps.size
+
+  spec told = reports_in(bulletin.bands)
+  spec forecast = day.camps[camp].hours[hour]
+  claim told.count(report => report.covers(camp, hour)) == if forecast is none { 0 } else { 1 }
+  claim every report in told {
+    if report.covers(camp, hour) {
+      forecast is some(actual)
+        and never_understates(report.period.worst, actual)
+        and is_on_same_sides(report.period.worst, actual, settings.limits)
+    }
+  }
+
+  prove bulletin.bands.count(band => band.first <= camp < band.end) == 1
+  reports_are_true(bulletin.bands, day.camps, settings.limits, bulletin.detail, camp, hour)
 }
 
 // Returns the most detailed bulletin that has no more messages than are wanted. If there's none,
@@ -93,18 +120,4 @@ fn draft(day: Day, settings: Settings, detail: Detail) -> Bulletin {
   entries = entries_for(bands, day.camps, settings.limits)
   messages = pack(day.date, entries, settings.max_chars)
   Bulletin { detail, bands, entries, messages }
-}
-
-fn entries_for(bands: [Band], camps: [Camp], limits: Limits) -> List<Entry> {
-  claim result.size == bands.sum(band => band.periods.size)
-
-  var entries = List<Entry>()
-  for band in bands {
-    names = wording.camp_names(camps[band.first..band.end])
-    for period in band.periods {
-      entries.push(Entry { camps: names, period: wording.period_text(period, limits) })
-    }
-  }
-
-  entries
 }

@@ -1,4 +1,5 @@
 import time
+import ./days { Camp }
 import ./weather { Weather }
 
 const limits = Limits { max_wind: 60, min_temperature: -30, max_snow: 2.0 }
