@@ -5,9 +5,12 @@ import io
 import system
 import ./bulletins { Settings }
 import ./days { Conflict, Day, DayGatherer }
-import ./messages { TooLong }
+import ./messages { Message, TooLong }
 import ./rows { BadRow, RowReader }
 import ./weather { Limits, Snowfall, Temperature, Wind }
+
+// Apart from --help, only `print_day` prints, so its claims cover all of the output.
+claim never uses Stdout except [print_day, cli.read, cli.report]
 
 type Count = Int where it >= 1
 
@@ -45,7 +48,43 @@ fn Options.settings(self) -> Settings {
   }
 }
 
+spec fn has_no_bad_row() -> Bool {
+  RowReader.add_line never failed and RowReader.finish never failed and DayGatherer.add never failed
+}
+
 fn run(options: Options) {
+  // Nothing is printed once a row is found to be bad, and such a run doesn't succeed.
+  claim before io.write_stdout(_) { has_no_bad_row() }
+  claim if succeeds { has_no_bad_row() and print_day never failed }
+
+  // Each row that's read is gathered, and each day that's gathered is printed.
+  claim if succeeds {
+    after RowReader.add_line(_, _) returned some(row) {
+      any DayGatherer.add(_, added) returned _ { identical(added, row) }
+    }
+  }
+
+  claim if succeeds {
+    after DayGatherer.add(_, _) returned some(day) {
+      any print_day(printed, _) returned _ { identical(printed, day) }
+    }
+  }
+
+  claim if succeeds {
+    last DayGatherer.finish(_) returned some(day)
+      and last print_day(printed, _) returned _
+      and identical(printed, day)
+  }
+
+  // The limits are the ones on the command line.
+  claim before print_day(_, settings) {
+    settings.limits.max_wind == options.max_wind
+      and settings.limits.min_temperature == options.min_temp
+      and settings.limits.max_snow == options.max_snow
+      and settings.max_chars == options.chars
+      and settings.wanted_messages == options.messages
+  }
+
   settings = options.settings()
   var reader = RowReader.new(), gatherer = DayGatherer.new(), line_number = 0
   {
@@ -78,7 +117,28 @@ fn run(options: Options) {
   print_day(last_day, settings)
 }
 
+spec fn as_lines(messages: [Message]) -> [u8] { messages.flat_map(message => message.text + "\n") }
+
+fn join_lines(messages: [Message]) -> Text {
+  claim result == as_lines(messages)
+
+  var lines = ""
+  for message in messages { lines.add(message.text + "\n") }
+  lines
+}
+
 fn print_day(day: Day, settings: Settings) {
+  claim if succeeds {
+    any bulletins.compose(_, _) returned bulletin {
+      bulletin.is_sound(day, settings) and io.printed() == as_lines(bulletin.messages)
+    }
+  }
+
+  claim if succeeds {
+    last bulletins.compose(_, _) returned bulletin
+      and (io.print_error called) == (bulletin.messages.size > settings.wanted_messages)
+  }
+
   bulletin = bulletins.compose(day, settings) catch TooLong { entry } {
     fail Failure {
       fault: :setup,
@@ -86,14 +146,13 @@ fn print_day(day: Day, settings: Settings) {
     }
   }
 
-  lines = bulletin.messages.map(message => message.text + "\n")
-  io.write_stdout(lines.join("")) catch e {
+  io.write_stdout(join_lines(bulletin.messages)) catch e {
     fail Failure { fault: :output, message: "the messages for {day.date} weren't all written: {e}" }
   }
 
-  if lines.size > settings.wanted_messages {
+  if bulletin.messages.size > settings.wanted_messages {
     io.print_error(
-      "peakcast: {day.date} takes {lines.size} messages, not {settings.wanted_messages}: nothing more can be merged safely"
+      "peakcast: {day.date} takes {bulletin.messages.size} messages, not {settings.wanted_messages}: nothing more can be merged safely"
     )
   }
 }

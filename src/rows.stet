@@ -56,6 +56,19 @@ pub fn RowReader.finish(self) {
 }
 
 fn RowReader.row(self) -> Row {
+  claim if succeeds {
+    result.camp == @cell("camp") and result.altitude == @cell("altitude_m").to_float()
+  }
+
+  claim if succeeds {
+    @cell("wind_kph").to_float() is some(wind)
+      and @cell("temp_c").to_float() is some(temperature)
+      and @cell("snow_cm").to_float() is some(snow)
+      and weather.is_wind_for(result.weather.wind, wind)
+      and weather.is_temperature_for(result.weather.temperature, temperature)
+      and weather.is_snowfall_for(result.weather.snow, snow)
+  }
+
   (date, hour) = read_hour(@cell("time")) else fail BadRow.time
   camp = @cell("camp")
   if camp.is_empty() or not camp.bytes.all(c => name_characters.has(c)) { fail BadRow.camp }
