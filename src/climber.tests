@@ -2,52 +2,115 @@
 // one at a time, from the text alone. Nothing here calls the program's code.
 import random
 
-pub const limit_options = "--max-wind 40 --min-temp -30 --max-snow 2"
-
 // Each figure is in hundredths of its unit, so that the program has to round it.
-data Figures { wind: Int, temperature: Int, snow: Int }
+pub data Figures { wind: Int, temperature: Int, snow: Int }
 
-// The keys are a date as a message shows it, a camp and an hour.
-pub type Forecast { pub readonly csv: Text, hours: Map<(Text, Text, Int), Figures> }
+pub data Camp { name: Text, hours: [Figures?; 24] }
 
-const dates: List<(Text, Text)> = [("2027-12-31", "31Dec"), ("2028-01-01", "1Jan")]
-const camps: List<Text> = ["Summit", "South Col", "C3", "C2", "BC"]
+// The date is as a message shows it, and the camps are from the highest down.
+pub data Day { date: Text, camps: List<Camp> }
 
-// The weather wanders around the limits. Each seed has its own number of camps, gustiness,
-// difference between camps and share of missing hours.
-pub fn random_forecast(seed: u64) -> Forecast {
-  var rng = random.new(seed), hours = Map<(Text, Text, Int), Figures>()
+pub data Forecast { limits: Figures, days: List<Day>, csv: Text }
+
+const calendars: List<List<(Text, Text)>> = [
+  [("2027-12-31", "31Dec"), ("2028-01-01", "1Jan")],
+  [("2028-02-29", "29Feb"), ("2028-10-09", "9Oct")],
+  [("2027-05-20", "20May"), ("9999-05-21", "21May")],
+]
+
+// Some are long, some begin with another, and some look like a message's other words.
+const camp_names: List<Text> = [
+  "Summit",
+  "South Col",
+  "C3",
+  "C2",
+  "C1",
+  "BC",
+  "A",
+  "C",
+  "C10",
+  "c1",
+  "Camp 2.5",
+  "Hillary's Step",
+  "00-06h",
+  "40kph -30C",
+  "Advanced Base Camp_North Side",
+  "Lhotse Face  below the Yellow Band",
+]
+
+// Each seed has its own limits, which may be at the ends of their ranges, or where a figure gains a
+// digit or a sign.
+pub fn random_forecast(seed: u64, max_camps: Int, max_hours: Int) -> Forecast {
+  var rng = random.new(seed), days = List<Day>()
   var csv = "time,camp,altitude_m,wind_kph,temp_c,snow_cm\n"
-  camp_count = 1 + rng.below(camps.size)
-  gust = 1 + rng.below(30)
-  lapse = rng.below(12)
-  missing_percent = [0, 0, 2, 30][rng.below(4)]
-  for (date, shown_date) in dates {
-    var lines = List<Text>(), wind = 4000, cold = 3000, snow = 200
-    for hour in 0..24 {
-      wind += (rng.below(2 * gust + 1) - gust) * 50
-      cold += (rng.below(2 * gust + 1) - gust) * 5
-      snow += (rng.below(2 * gust + 1) - gust) * 2
-      for at, camp in camps[..camp_count] {
-        // The summit always has a first hour, or another camp would be the highest.
-        if (at > 0 or hour > 0) and rng.below(100) < missing_percent { continue }
-        figures = Figures {
-          wind: max(wind - at * lapse * 50 + rng.below(2), 0),
-          temperature: at * lapse * 75 - cold - rng.below(2),
-          snow: max(snow + (at % 3 - 1) * lapse + rng.below(2), 0),
-        }
-
-        hours[(shown_date, camp, hour)] = figures
-        cells = [figures.wind, figures.temperature, figures.snow].map(hundredths).join(",")
-        lines.push("{date}T{hour.zero_pad(2)}:00,{camp},{8800 - at * 700},{cells}\n")
-      }
-    }
-
-    rng.shuffle(edit lines)
-    csv.add(lines.join(""))
+  limits = Figures {
+    wind: 100 * pick(edit rng, [0, 9, 40, 99, 120, 999, rng.below(1000)]),
+    temperature: 100 * pick(edit rng, [-99, -30, -10, 0, 10, 99, rng.below(199) - 99]),
+    snow: 10 * pick(edit rng, [0, 5, 20, 99, 100, 999, rng.below(1000)]),
   }
 
-  Forecast { csv, hours }
+  for (date, shown_date) in calendars[rng.below(calendars.size)] {
+    camps = random_camps(edit rng, limits, 1 + rng.below(max_camps), max_hours)
+    var lines = csv_lines(date, camps, edit rng)
+    rng.shuffle(edit lines)
+    csv.add(lines.join(""))
+    days.push(Day { date: shown_date, camps })
+  }
+
+  Forecast { limits, days, csv }
+}
+
+fn pick(edit rng: random.Rng, choices: [Int]) -> Int { choices[rng.below(choices.size)] }
+
+// The weather wanders from near the limits. Each day has its own camps, gustiness, difference
+// between camps and share of missing hours.
+fn random_camps(edit rng: random.Rng, limits: Figures, count: Int, hour_count: Int) -> List<Camp> {
+  var names = camp_names.filter(name => name.size <= 3)
+  if rng.below(2) == 0 { names = camp_names }
+  rng.shuffle(edit names)
+  var camps = names[..count].map(name => Camp { name, hours: [none; 24] })
+
+  gust = pick(edit rng, [1, 3, 10, 30, 300])
+  lapse = pick(edit rng, [0, 0, 1, 4, 12])
+  missing_percent = pick(edit rng, [0, 0, 2, 30])
+  offset = pick(edit rng, [0, 0, 0, -20, 20, -200])
+  var wind = limits.wind + offset * 50, temperature = limits.temperature - offset * 10
+  var snow = limits.snow + offset * 2
+  first_hour = rng.below(25 - hour_count)
+  for hour in first_hour..first_hour + hour_count {
+    wind += (rng.below(2 * gust + 1) - gust) * 50
+    temperature += (rng.below(2 * gust + 1) - gust) * 5
+    snow += (rng.below(2 * gust + 1) - gust) * 2
+    for at, edit camp in camps {
+      // Each camp has a first hour, or it wouldn't be in the forecast.
+      if hour > first_hour and rng.below(100) < missing_percent { continue }
+      camp.hours[hour] = Figures {
+        wind: (wind - at * lapse * 50 + rng.below(2)).clamp(0, 99_900),
+        temperature: (temperature + at * lapse * 75 - rng.below(2)).clamp(-9900, 9900),
+        snow: (snow + (at % 3 - 1) * lapse + rng.below(2)).clamp(0, 9990),
+      }
+    }
+  }
+
+  camps
+}
+
+// Two camps may be at the same altitude if their names are in order.
+fn csv_lines(date: Str, camps: [Camp], edit rng: random.Rng) -> List<Text> {
+  var lines = List<Text>(), altitude = pick(edit rng, [884_886, 100_000, 100])
+  for at, camp in camps {
+    if at > 0 {
+      altitude -= pick(edit rng, [if camps[at - 1].name < camp.name { 0 } else { 1 }, 70_000])
+    }
+
+    for hour, forecast in camp.hours {
+      figures = forecast else continue
+      cells = [altitude, figures.wind, figures.temperature, figures.snow].map(hundredths).join(",")
+      lines.push("{date}T{hour.zero_pad(2)}:00,{camp.name},{cells}\n")
+    }
+  }
+
+  lines
 }
 
 fn hundredths(number: Int) -> Text {
@@ -55,27 +118,45 @@ fn hundredths(number: Int) -> Text {
   "{sign}{number.abs() / 100}.{(number.abs() % 100).zero_pad(2)}"
 }
 
-pub fn Forecast.check_messages(self, printed: Str, max_chars: Int) {
-  var unreported = copy @hours
-  for (_, shown_date) in dates {
-    messages = printed.lines().filter(line => line.starts_with("{shown_date} "))
-    for at, message in messages {
-      expect message.size <= max_chars
-      expect message.bytes.all(c => c.is_letter() or c.is_digit() or " -+.,:;/!".has(c))
-      body = message.strip_prefix("{shown_date} {at + 1}/{messages.size} ")
-        else panic("misnumbered: {message}")
-      for band in body.split_text("; ") { check_band(band, shown_date, edit unreported) }
-    }
-  }
-
-  expect printed.lines()
-    .all(line => dates.any(((_, shown_date)) => line.starts_with("{shown_date} ")))
-  expect unreported.is_empty()
+pub fn Forecast.limit_options(self) -> Text {
+  "--max-wind {@limits.wind / 100} --min-temp {@limits.temperature / 100}"
+    + " --max-snow {@limits.snow / 100}.{@limits.snow % 100 / 10}"
 }
 
-fn check_band(band: Str, date: Str, edit unreported: Map<(Text, Text, Int), Figures>) {
+pub fn Forecast.longest_name(self) -> Int {
+  @days.flat_map(day => day.camps.map(camp => camp.name.size)).max() else panic("there's a camp")
+}
+
+pub fn Day.messages_in(self, printed: Str) -> List<Str> {
+  printed.lines().filter(line => line.starts_with("{@date} "))
+}
+
+pub fn Forecast.check_messages(self, printed: Str, max_chars: Int) {
+  expect printed == @days.map(day => day.messages_in(printed).join("\n") + "\n").join("")
+  for day in @days {
+    var unreported = copy day.camps
+    messages = day.messages_in(printed)
+    for at, message in messages {
+      expect message.size <= max_chars
+      expect message.bytes.all(c => c.is_letter() or c.is_digit() or " -+.,:;/!_'".has(c))
+      body = message.strip_prefix("{day.date} {at + 1}/{messages.size} ")
+        else panic("misnumbered: {message}")
+      for band in body.split_text("; ") { check_band(band, @limits, edit unreported) }
+    }
+
+    expect unreported.all(camp => camp.hours.all(hour => hour is none))
+  }
+}
+
+fn check_band(band: Str, limits: Figures, edit unreported: List<Camp>) {
   (names, some(periods)) = band.cut_text(": ") else panic("no camps: {band}")
-  expect names == "Summit" or not names.contains("Summit")
+  places = names.split('+')
+    .map(name => unreported.find_where(camp => camp.name == name) else panic("made up: {name}"))
+
+  // The summit is alone, and the others are neighbors, from the highest down.
+  expect places.size == 1 or not places.has(0)
+  for at, place in places { expect place == places[0] + at }
+
   var previous_end = 0
   for period in periods.split_text(", ") {
     words = period.words().list()
@@ -84,20 +165,19 @@ fn check_band(band: Str, date: Str, edit unreported: Map<(Text, Text, Int), Figu
     previous_end = end
 
     var covered = List<Figures>()
-    for camp in names.split('+') {
+    for place in places {
       for hour in start..end {
         covered.push(
-          unreported.swap_remove((date, camp, hour))
-            else panic("repeated or made up: {camp} {hour}h")
+          unreported[place].hours[hour].take() else panic("repeated or made up: {names} {hour}h")
         )
       }
     }
 
-    check_period(words, covered)
+    check_period(words, covered, limits)
   }
 }
 
-fn check_period(words: [Str], covered: [Figures]) {
+fn check_period(words: [Str], covered: [Figures], limits: Figures) {
   wind = number(words[1], "kph") * 100
   temperature = number(words[2], "C") * 100
   var snow = 0
@@ -108,9 +188,9 @@ fn check_period(words: [Str], covered: [Figures]) {
 
   for actual in covered {
     expect wind >= actual.wind and temperature <= actual.temperature and snow >= actual.snow
-    expect words.has("!WIND") == (actual.wind > 4000)
-    expect words.has("!COLD") == (actual.temperature < -3000)
-    expect words.has("!SNOW") == (actual.snow > 200)
+    expect words.has("!WIND") == (actual.wind > limits.wind)
+    expect words.has("!COLD") == (actual.temperature < limits.temperature)
+    expect words.has("!SNOW") == (actual.snow > limits.snow)
   }
 
   // Each figure is some hour's, and not just a safe exaggeration.

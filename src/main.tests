@@ -61,16 +61,18 @@ test "a day is printed as soon as the next begins" with scenarios {
   })
 }
 
-// Any period of these forecasts fits in 70 characters.
-type Chars = Int where 70 <= it <= 250
+type Spare = Int where 0 <= it <= 200
 type Wanted = Int where 1 <= it <= 20
 
-test "each message, read alone, is true to the forecast" (seed: u64, chars: Chars, wanted: Wanted)
+test "each message, read alone, is true to the forecast" (seed: u64, spare: Spare, wanted: Wanted)
     with scenarios {
-  forecast = climber.random_forecast(seed)
+  forecast = climber.random_forecast(seed, max_camps: 7, max_hours: 24)
+
+  // Any period fits in 64 characters and its camp's name.
+  chars = 64 + forecast.longest_name() + spare
   with_tool(() => {
     result = run_command(
-      "{climber.limit_options} --chars {chars} --messages {wanted}",
+      "{forecast.limit_options()} --chars {chars} --messages {wanted}",
       input: forecast.csv,
     )
     expect result.exit_code == 0
