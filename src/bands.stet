@@ -58,6 +58,56 @@ pub fn merge_camps(camps: [Camp], limits: Limits, detail: Detail, name_room: Int
   bands
 }
 
+// The band is one camp, with a period for each of its forecast hours.
+pub spec fn Band.is_unmerged(self, camps: [Camp]) -> Bool {
+  @end == @first + 1
+    and @end <= camps.size
+    and @periods.size == camps[@first].forecast_hours()
+    and every period in @periods {
+      period.end == period.start + 1 and camps[@first].hours[period.start] == period.worst
+    }
+}
+
+pub fn unmerged(camps: [Camp], limits: Limits, detail: Detail) -> List<Band> {
+  claim condenses(result, camps, limits, detail)
+  claim result.size == camps.size
+  claim every at, band in result { band.first == at and band.is_unmerged(camps) }
+
+  var bands = List<Band>()
+  for first, camp in camps {
+    invariant every at in 0..camps.size {
+      bands.count(band => band.first <= at < band.end) == if at < first { 1 } else { 0 }
+    }
+
+    bands.push(Band { first, end: first + 1, periods: single_hours(camp) })
+  }
+
+  bands
+}
+
+fn single_hours(camp: Camp) -> List<Period> {
+  claim result.size == camp.forecast_hours()
+  claim every hour in 0..hours_per_day {
+    times_covered(result, hour) == if camp.hours[hour] is none { 0 } else { 1 }
+  }
+
+  claim every period in result {
+    period.end == period.start + 1 and camp.hours[period.start] == period.worst
+  }
+
+  var periods = List<Period>()
+  for start, forecast in camp.hours {
+    invariant periods.size == camp.hours[..start].count(hour => hour is not none)
+    invariant every hour in 0..hours_per_day {
+      times_covered(periods, hour) == if hour >= start or camp.hours[hour] is none { 0 } else { 1 }
+    }
+
+    if forecast is some(worst) { periods.push(Period { start, end: start + 1, worst }) }
+  }
+
+  periods
+}
+
 fn band_from(camps: [Camp], first: Size, limits: Limits, detail: Detail, name_room: Int) -> Band {
   proved require first < camps.size
   claim result.first == first and result.is_true_to(camps, limits, detail)

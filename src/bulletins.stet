@@ -1,9 +1,9 @@
 // Turns one day's forecast into its messages.
 import time
-import ./bands { Band, Detail, condenses, merge_camps }
+import ./bands { Band, Detail, condenses, merge_camps, unmerged }
 import ./days { Day, hours_per_day }
 import ./messages { Entry, Message, TooLong, carries, pack }
-import ./reports { are_worded, entries_for, reports_are_true, reports_in }
+import ./reports { are_worded, entries_for, reports_are_true, reports_in, unmerged_reports }
 import ./spreads { Tolerance, is_on_same_sides, never_understates, widest_tolerance }
 import ./weather { Limits }
 import ./wording
@@ -23,6 +23,24 @@ const finest_tolerance = 3
 
 // The camps below the summit get this many times its tolerance.
 const below_factor = 3
+
+// The summit's tolerances to try. The steps are small where a day usually fits, and reach the
+// widest in about 40.
+const tolerances: List<Step> = rising_tolerances()
+
+type Step = Tolerance where finest_tolerance <= it <= 2 * widest_tolerance
+
+fn rising_tolerances() -> List<Step> {
+  var steps: List<Step> = [finest_tolerance], last = finest_tolerance
+  while last < widest_tolerance {
+    last += 1 + last / 8
+    steps.push(last)
+  }
+
+  steps
+}
+
+fn detail_at(summit: Step) -> Detail { Detail { summit, below: summit * below_factor } }
 
 pub spec fn Bulletin.is_sound(self, day: Day, settings: Settings) -> Bool {
   condenses(@bands, day.camps, settings.limits, @detail)
@@ -55,6 +73,19 @@ pub proof fn each_hour_is_told_once(
   reports_are_true(bulletin.bands, day.camps, settings.limits, bulletin.detail, camp, hour)
 }
 
+// Each hour at each camp would fit in a message of its own, even as the last of them.
+pub spec fn fits_hour_by_hour(day: Day, settings: Settings) -> Bool {
+  count = day.camps.sum(camp => camp.forecast_hours())
+  room = settings.max_chars - wording.heading_words(day.date, count, count).size
+  every camp in day.camps {
+    every hour in camp.hours {
+      if hour is some(actual) {
+        (camp.name + ": 00-01h" + wording.weather_words(actual, settings.limits)).size <= room
+      }
+    }
+  }
+}
+
 // Returns the most detailed bulletin that has no more messages than are wanted. If there's none,
 // it's the most detailed of those that have the fewest.
 pub fn compose(day: Day, settings: Settings) -> Bulletin {
@@ -62,28 +93,25 @@ pub fn compose(day: Day, settings: Settings) -> Bulletin {
     result.is_sound(day, settings) and result.detail.summit < result.detail.below
   }
 
-  sharpen_summit(coarsen_to_fit(day, settings), day, settings)
+  claim if fits_hour_by_hour(day, settings) { succeeds }
+
+  fitted = coarsen_to_fit(day, settings) else return hour_by_hour(day, settings)
+  sharpen_summit(fitted, day, settings)
 }
 
-fn coarsen_to_fit(day: Day, settings: Settings) -> Bulletin {
-  claim if succeeds {
-    result.is_sound(day, settings) and result.detail.summit < result.detail.below
+// Returns none if every draft has a period that's too long.
+fn coarsen_to_fit(day: Day, settings: Settings) -> Bulletin? {
+  claim if result is some(best) {
+    best.is_sound(day, settings) and best.detail.summit < best.detail.below
   }
 
-  var summit: Tolerance = finest_tolerance
-  var best = draft(day, settings, Detail { summit, below: summit * below_factor })
-  while best.messages.size > settings.wanted_messages and summit < widest_tolerance {
-    summit = next_tolerance(summit)
-
+  var best: Bulletin? = none
+  for summit in tolerances {
     // Merging can add a digit to a period that only just fitted. Then this draft is no use.
-    coarser = draft(day, settings, Detail {
-      summit,
-      below: summit * below_factor,
-    }) catch TooLong(_) {
-      continue
-    }
-
-    if coarser.messages.size < best.messages.size { best = coarser }
+    coarser = draft(day, settings, detail_at(summit)) catch TooLong(_) { continue }
+    if coarser.messages.size <= settings.wanted_messages { return coarser }
+    if best is some(finer) and finer.messages.size <= coarser.messages.size { continue }
+    best = coarser
   }
 
   best
@@ -97,19 +125,28 @@ fn sharpen_summit(take fitted: Bulletin, day: Day, settings: Settings) -> Bullet
     and result.detail.below == old fitted.detail.below
 
   allowed = max(fitted.messages.size, settings.wanted_messages)
-  var summit: Tolerance = finest_tolerance
-  while summit < fitted.detail.summit {
-    detail = Detail { ..fitted.detail, summit }
-    summit = next_tolerance(summit)
-    sharper = draft(day, settings, detail) catch TooLong(_) { continue }
+  for summit in tolerances {
+    if summit >= fitted.detail.summit { break }
+    sharper = draft(day, settings, Detail { ..fitted.detail, summit }) catch TooLong(_) { continue }
     if sharper.messages.size <= allowed { return sharper }
   }
 
   fitted
 }
 
-// The steps are small where a day usually fits, and reach the widest tolerance in about 40.
-fn next_tolerance(tolerance: Tolerance) -> Tolerance { tolerance + 1 + tolerance / 8 }
+// The last resort, which merges nothing. If it fails, it names a single hour that's too long.
+fn hour_by_hour(day: Day, settings: Settings) -> Bulletin {
+  claim if succeeds {
+    result.is_sound(day, settings) and result.detail.summit < result.detail.below
+  }
+
+  claim if fits_hour_by_hour(day, settings) { succeeds }
+
+  detail = detail_at(finest_tolerance)
+  bands = unmerged(day.camps, settings.limits, detail)
+  proof unmerged_reports(bands, day.camps)
+  word_and_pack(bands, day, settings, detail)
+}
 
 fn draft(day: Day, settings: Settings, detail: Detail) -> Bulletin {
   claim if succeeds { result.is_sound(day, settings) and result.detail == detail }
@@ -117,6 +154,17 @@ fn draft(day: Day, settings: Settings, detail: Detail) -> Bulletin {
   // At worst, each hour at each camp takes a message.
   name_room = wording.name_room(day.date, day.camps.size * hours_per_day, settings.max_chars)
   bands = merge_camps(day.camps, settings.limits, detail, name_room)
+  word_and_pack(bands, day, settings, detail)
+}
+
+inline fn word_and_pack(
+  take bands: List<Band>,
+  day: Day,
+  settings: Settings,
+  detail: Detail,
+) -> Bulletin {
+  proved require condenses(bands, day.camps, settings.limits, detail)
+
   entries = entries_for(bands, day.camps, settings.limits)
   messages = pack(day.date, entries, settings.max_chars)
   Bulletin { detail, bands, entries, messages }

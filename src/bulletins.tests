@@ -59,3 +59,18 @@ test "hours stay apart if their merged period would be too long" {
   expect composed([top], 31, 1)
     == "20May 1/2 Top: 00-01h 50kph -9C\n20May 2/2 Top: 01-02h 5kph -20C"
 }
+
+test "a day isn't refused because its similar hours are too long together" {
+  var top = camp("Top", [])
+  top.hours[0] = Weather { wind: 10, temperature: -9, snow: 0.0 }
+  top.hours[1] = Weather { wind: 9, temperature: -10, snow: 0.0 }
+  expect composed([top], 31, each(1, 3))
+    == "20May 1/2 Top: 00-01h 10kph -9C\n20May 2/2 Top: 01-02h 9kph -10C"
+  expect composed([top], 30, 3) fails TooLong { entry: Entry { period: "00-01h 10kph -9C", .. } }
+}
+
+test "a day isn't refused because only a coarser draft is short enough" {
+  // Ten periods would need a longer heading.
+  top = camp("Top", [10, 50, 10, 50, 10, 50, 10, 50, 10, 50])
+  expect composed([top], 32, 3) == "20May 1/1 Top: 00-10h 50kph -20C"
+}

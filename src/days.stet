@@ -8,6 +8,8 @@ pub const hours_per_day = 24
 // An hour that has no forecast is none.
 pub data Camp { name: Text, altitude: Altitude, hours: [Weather?; hours_per_day] }
 
+pub spec fn Camp.forecast_hours(self) -> Int { @hours.count(hour => hour is not none) }
+
 // The camps are in order from the highest down, so the first is the summit.
 pub data Day { date: time.Date, camps: List<Camp> }
 

@@ -1,6 +1,6 @@
 // Packs a day's periods into numbered messages, each of which can be read without the others.
 import time
-import ./wording { after_camps, between_bands, between_periods, heading }
+import ./wording { after_camps, between_bands, between_periods, heading, heading_words }
 
 // One period in words, and the names of the camps that it's for.
 pub data Entry { camps: Text, period: Text }
@@ -38,17 +38,29 @@ pub spec fn carries(
     and every at, message in messages {
       message.text.size <= max_chars
         and message.end <= entries.size
-        and message.text == heading(date, at + 1, total) + body(entries[message.first..message.end])
+        and message.text
+          == heading_words(date, at + 1, total) + body(entries[message.first..message.end])
     }
+}
+
+// Each entry would fit in a message of its own, even as the last of them.
+pub spec fn fit_alone(entries: [Entry], date: time.Date, max_chars: Int) -> Bool {
+  every entry in entries {
+    heading_words(date, entries.size, entries.size).size + entry.camps.size + 2 + entry.period.size
+      <= max_chars
+  }
 }
 
 pub fn pack(date: time.Date, entries: [Entry], max_chars: Int) -> List<Message> {
   claim if succeeds { carries(result, date, entries, max_chars, result.size) }
+  claim if fit_alone(entries, date, max_chars) { succeeds }
 
   // The total is in each heading, so one with more digits leaves less room, and may grow again.
   // It never shrinks, and it settles once its digits have.
   var total = 1
   loop {
+    invariant 0 <= total <= max(entries.size, 1)
+
     messages = pack_with_total(date, entries, max_chars, total)
     if messages.size == total { return messages }
     total = messages.size
@@ -56,14 +68,20 @@ pub fn pack(date: time.Date, entries: [Entry], max_chars: Int) -> List<Message> 
 }
 
 fn pack_with_total(date: time.Date, entries: [Entry], max_chars: Int, total: Int) -> List<Message> {
-  claim if succeeds { carries(result, date, entries, max_chars, total) }
+  claim if succeeds {
+    carries(result, date, entries, max_chars, total) and result.size <= entries.size
+  }
+
+  claim if fit_alone(entries, date, max_chars) and 0 <= total <= max(entries.size, 1) { succeeds }
 
   var messages = List<Message>(), first: Size = 0
   while first < entries.size {
+    invariant messages.size <= first <= entries.size
     invariant every at in 0..entries.size {
       messages.count(message => message.first <= at < message.end) == if at < first { 1 } else { 0 }
     }
 
+    proof wording.heading_grows(date, messages.size + 1, total, entries.size)
     message = fill(heading(date, messages.size + 1, total), entries, first, max_chars)
     first = message.end
     messages.push(message)
@@ -75,6 +93,8 @@ fn pack_with_total(date: time.Date, entries: [Entry], max_chars: Int, total: Int
 // Makes one message, with as many of the entries from `first` on as fit.
 fn fill(opening: Str, entries: [Entry], first: Size, max_chars: Int) -> Message {
   proved require first < entries.size
+  claim fails
+    == (opening.size + entries[first].camps.size + 2 + entries[first].period.size > max_chars)
   claim if succeeds {
     result.first == first
       and result.end <= entries.size

@@ -84,3 +84,17 @@ pub proof fn reports_are_true(
       == if band.first <= camp < band.end { times_covered(band.periods, hour) } else { 0 }
   }
 }
+
+// With nothing merged, there's a report for each forecast hour, with that hour's own figures.
+pub proof fn unmerged_reports(bands: [Band], camps: [Camp]) {
+  require bands.size <= camps.size
+  require every at, band in bands { band.first == at and band.is_unmerged(camps) }
+  claim reports_in(bands).size == camps[..bands.size].sum(camp => camp.forecast_hours())
+  claim every report in reports_in(bands) {
+    report.end == report.first + 1
+      and report.end <= camps.size
+      and camps[report.first].hours[report.period.start] == report.period.worst
+  }
+
+  if bands.size > 0 { unmerged_reports(bands[..bands.size - 1], camps) }
+}

@@ -1,4 +1,4 @@
-// The steps of the proof that a period's text reads back.
+// Lemmas about the words of a message: that they read back, and how long they are.
 part of wording
 
 spec fn spaced(is_there: Bool, word: [u8]) -> [u8] {
@@ -59,4 +59,24 @@ proof fn period_splits(period: Period, limits: Limits) {
   spec to_cold = figures + spaced(is_windy, "!WIND") + spaced(is_cold, "!COLD")
   one_more_word(to_cold, is_snowy, "!SNOW")
   prove period_words(period, limits) == to_cold + spaced(is_snowy, "!SNOW")
+}
+
+// No heading of a day is longer than its last.
+pub proof fn heading_grows(date: time.Date, number: Int, total: Int, most: Int) {
+  claim if 0 <= number <= most and 0 <= total <= most {
+    heading_words(date, number, total).size <= heading_words(date, most, most).size
+  }
+
+  digits_grow(number, most)
+  digits_grow(total, most)
+}
+
+proof fn digits_grow(small: Int, large: Int) {
+  claim if 0 <= small <= large { decimal(small).size <= decimal(large).size }
+
+  if 10 <= small <= large { digits_grow(small / 10, large / 10) }
+}
+
+pub proof fn hours_take_six(period: Period, limits: Limits) {
+  claim period_words(period, limits).size == 6 + weather_words(period.worst, limits).size
 }
