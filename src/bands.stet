@@ -130,7 +130,7 @@ fn band_from(camps: [Camp], first: Size, limits: Limits, detail: Detail, name_ro
   Band { first, end, periods }
 }
 
-spec fn includes(hours: Hours, camp: Camp) -> Bool {
+pub spec fn includes(hours: Hours, camp: Camp) -> Bool {
   every hour in 0..hours_per_day {
     if camp.hours[hour] is some(actual) {
       hours[hour] is some(spread) and spread.holds(actual)
@@ -140,7 +140,7 @@ spec fn includes(hours: Hours, camp: Camp) -> Bool {
   }
 }
 
-fn hours_at(camp: Camp) -> Hours {
+pub fn hours_at(camp: Camp) -> Hours {
   claim every hour in 0..hours_per_day {
     result[hour] == camp.hours[hour].map(weather => Spread.of(weather))
   }
@@ -151,7 +151,7 @@ fn hours_at(camp: Camp) -> Hours {
 }
 
 // Returns none unless the camp has a forecast for the same hours, and can be merged in each one.
-fn with_camp(hours: Hours, camp: Camp, limits: Limits, tolerance: Tolerance) -> Hours? {
+pub fn with_camp(hours: Hours, camp: Camp, limits: Limits, tolerance: Tolerance) -> Hours? {
   claim if result is some(wider) {
     are_within(wider, limits, tolerance) and includes(wider, camp) and every other: Camp {
       if includes(hours, other) { includes(wider, other) }

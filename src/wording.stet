@@ -85,6 +85,35 @@ pub fn period_text(period: Period, limits: Limits) -> Text {
   text
 }
 
+// The size of `period_text`, without making it.
+pub fn period_size(period: Period, limits: Limits) -> Int {
+  claim result == period_words(period, limits).size
+
+  worst = period.worst
+  hazards = limits.hazards(worst)
+  var size = "00-24h kph C".size + number_size(worst.wind) + number_size(worst.temperature)
+  if worst.snow > 0 { size += " cm/h".size + number_size(worst.snow.units / 10) }
+  if worst.snow.units % 10 > 0 { size += ".5".size }
+  if hazards.wind { size += " !WIND".size }
+  if hazards.cold { size += " !COLD".size }
+  if hazards.snow { size += " !SNOW".size }
+  size
+}
+
+pub fn number_size(number: Int) -> Int {
+  claim result == signed_decimal(number).size
+
+  var size = if number < 0 { 2 } else { 1 }, rest = number.abs()
+  while rest >= 10 {
+    invariant rest >= 0 and size + decimal(rest).size == signed_decimal(number).size + 1
+
+    size += 1
+    rest /= 10
+  }
+
+  size
+}
+
 const longest_period_size = period_text(
   Period { start: 0, end: 24, worst: Weather { wind: 999, temperature: -99, snow: 99.9 } },
   Limits { max_wind: 0, min_temperature: 0, max_snow: 0.0 },
