@@ -4,6 +4,7 @@ import ./bands { Band, Detail, condenses, merge_camps, unmerged }
 import ./days { Day, hours_per_day }
 import ./messages { Entry, Message, TooLong, carries, pack }
 import ./reports { are_worded, entries_for, reports_are_true, reports_in, unmerged_reports }
+import ./search
 import ./spreads { Tolerance, is_on_same_sides, never_understates, widest_tolerance }
 import ./weather { Limits }
 import ./wording
@@ -86,8 +87,8 @@ pub spec fn fits_hour_by_hour(day: Day, settings: Settings) -> Bool {
   }
 }
 
-// Returns the most detailed bulletin that has no more messages than are wanted. If there's none,
-// it's the most detailed of those that have the fewest.
+// Returns a bulletin with no more messages than are wanted, or else with the fewest that there can
+// be, at the finest tolerance that was found to fit.
 pub fn compose(day: Day, settings: Settings) -> Bulletin {
   claim if succeeds {
     result.is_sound(day, settings) and result.detail.summit < result.detail.below
@@ -95,7 +96,9 @@ pub fn compose(day: Day, settings: Settings) -> Bulletin {
 
   claim if fits_hour_by_hour(day, settings) { succeeds }
 
-  fitted = coarsen_to_fit(day, settings) else return hour_by_hour(day, settings)
+  quick = coarsen_to_fit(day, settings)
+  if search_for_fewer(quick?.messages.size, day, settings) is some(shorter) { return shorter }
+  fitted = quick else return hour_by_hour(day, settings)
   sharpen_summit(fitted, day, settings)
 }
 
@@ -132,6 +135,46 @@ fn sharpen_summit(take fitted: Bulletin, day: Day, settings: Settings) -> Bullet
   }
 
   fitted
+}
+
+// The drafts merge as much as they can, which is quick and nearly always the shortest. This returns
+// none if the best of them, which took `drafted` messages, fits or can't be beaten.
+fn search_for_fewer(drafted: Int?, day: Day, settings: Settings) -> Bulletin? {
+  claim succeeds
+  claim if result is some(best) {
+    best.is_sound(day, settings) and best.detail.summit < best.detail.below
+  }
+
+  if drafted is some(count) and count <= settings.wanted_messages { return none }
+  widest = detail_at(widest_tolerance)
+  fewest = (try search.fewest_messages(day, settings.limits, widest, settings.max_chars)).messages
+  if drafted is some(count) and count <= fewest { return none }
+
+  allowed = max(fewest, settings.wanted_messages)
+  fitted = detail_at(finest_that_fits(day, settings, allowed, summit => detail_at(summit)))
+  sharper = finest_that_fits(day, settings, allowed, summit => Detail { ..fitted, summit })
+  detail = Detail { ..fitted, summit: min(sharper, fitted.summit) }
+  plan = search.fewest_messages(day, settings.limits, detail, settings.max_chars)
+    else panic("this detail was found to fit")
+  word_and_pack(plan.bands, day, settings, detail) catch TooLong(_) {
+    panic("the search measured each of these entries")
+  }
+}
+
+// A wider tolerance only gives the search more choices, so it never takes more messages.
+fn finest_that_fits(
+  day: Day,
+  settings: Settings,
+  allowed: Int,
+  detail_for: fn(Step) -> Detail,
+) -> Step {
+  tolerances[
+    tolerances.partition_point(summit => {
+      plan = search.fewest_messages(day, settings.limits, detail_for(summit), settings.max_chars)
+        else return true
+      plan.messages > allowed
+    })
+  ]
 }
 
 // The last resort, which merges nothing. If it fails, it names a single hour that's too long.

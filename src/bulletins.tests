@@ -74,3 +74,26 @@ test "a day isn't refused because only a coarser draft is short enough" {
   top = camp("Top", [10, 50, 10, 50, 10, 50, 10, 50, 10, 50])
   expect composed([top], 32, 3) == "20May 1/1 Top: 00-10h 50kph -20C"
 }
+
+const alike: List<Camp> = [camp("C2", [9, 19]), camp("C1", [9, 19]), camp("BC", [9, 19])]
+
+test "short messages don't keep camps apart that fit together" {
+  expect composed([camp("Top", [10])] + alike, 61, 1)
+    == "20May 1/1 Top: 00-01h 10kph -20C; C2+C1+BC: 00-02h 19kph -20C"
+}
+
+test "a day that needs the search still gets its detail, the summit's first" {
+  camps = [camp("Top", [10, 20]), camp("C4", [9, 19]), camp("C3", [9, 19])] + alike
+  expect composed(camps, 67, 1)
+    == "20May 1/1 Top: 00-02h 20kph -20C; C4+C3+C2+C1+BC: 00-02h 19kph -20C"
+  expect composed(camps, 86, 1)
+    == "20May 1/1 Top: 00-01h 10kph -20C, 01-02h 20kph -20C; C4+C3+C2+C1+BC: 00-02h 19kph -20C"
+  expect composed(camps, 61, 2) == """
+    20May 1/2 Top: 00-01h 10kph -20C, 01-02h 20kph -20C
+    20May 2/2 C4+C3+C2+C1+BC: 00-01h 9kph -20C, 01-02h 19kph -20C
+    """
+  expect composed(camps, 60, 2) == """
+    20May 1/2 Top: 00-01h 10kph -20C, 01-02h 20kph -20C
+    20May 2/2 C4+C3+C2+C1+BC: 00-02h 19kph -20C
+    """
+}

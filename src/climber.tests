@@ -7,8 +7,8 @@ pub data Figures { wind: Int, temperature: Int, snow: Int }
 
 pub data Camp { name: Text, hours: [Figures?; 24] }
 
-// The date is as a message shows it, and the camps are from the highest down.
-pub data Day { date: Text, camps: List<Camp> }
+// `date` is as a message shows it, and the camps are from the highest down.
+pub data Day { full_date: Text, date: Text, camps: List<Camp> }
 
 pub data Forecast { limits: Figures, days: List<Day>, csv: Text }
 
@@ -54,7 +54,7 @@ pub fn random_forecast(seed: u64, max_camps: Int, max_hours: Int) -> Forecast {
     var lines = csv_lines(date, camps, edit rng)
     rng.shuffle(edit lines)
     csv.add(lines.join(""))
-    days.push(Day { date: shown_date, camps })
+    days.push(Day { full_date: date, date: shown_date, camps })
   }
 
   Forecast { limits, days, csv }

@@ -1,6 +1,8 @@
 // These tests run the real main on a simulated machine.
+import random
 import server/scenarios { CommandResult, becomes_true, run_command, start_command }
 import ./climber
+import ./model
 
 const limits = "--max-wind 40 --min-temp -30 --max-snow 2"
 const header = "time,camp,altitude_m,wind_kph,temp_c,snow_cm\n"
@@ -80,6 +82,43 @@ test "each message, read alone, is true to the forecast" (seed: u64, spare: Spar
 
     // Each day that takes too many messages gets one warning.
     expect result.stderr.lines().size == result.stdout.count(" {wanted + 1}/")
+  })
+}
+
+// The most camps and hours in a day that the model can try every way for.
+const small_days: List<(Int, Int)> = [(6, 1), (5, 2), (4, 3), (3, 4), (2, 5), (1, 10)]
+
+// Runs a small forecast with --chars near the least that it needs, where mistakes show.
+fn check_against_model(seed: u64) {
+  var rng = random.new(~seed)
+  (max_camps, max_hours) = small_days[rng.below(small_days.size)]
+  forecast = climber.random_forecast(seed, max_camps, max_hours)
+  needed = forecast.days.map(day => model.longest_single_hour(day, forecast.limits)).max()
+    else panic("there's a day")
+  chars = needed - 1 + rng.below([3, 8, 40, 100][rng.below(4)])
+  wanted = 1 + rng.below([2, 12][rng.below(2)])
+  result = run_command(
+    "{forecast.limit_options()} --chars {chars} --messages {wanted}",
+    input: forecast.csv,
+  )
+
+  var printed_days = List<climber.Day>()
+  for day in forecast.days {
+    fewest = model.fewest_messages(day, forecast.limits, chars) else break
+    printed_days.push(day)
+    expect fewest <= day.messages_in(result.stdout).size <= max(fewest, wanted)
+    expect result.stderr.contains("{day.full_date} takes {fewest} messages, not {wanted}:")
+      == (fewest > wanted)
+  }
+
+  climber.Forecast { ..forecast, days: printed_days }.check_messages(result.stdout, chars)
+  expect result.exit_code == if printed_days.size == forecast.days.size { 0 } else { 2 }
+}
+
+test "a day is refused, or takes extra messages, only if no merging would do better" (seed: u64)
+    with scenarios {
+  with_tool(() => {
+    for offset in 0..10 { check_against_model(seed *% 10 +% u64(offset)) }
   })
 }
 

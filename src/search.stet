@@ -10,6 +10,8 @@ import ./spreads { Tolerance }
 import ./weather { Limits }
 import ./wording { after_camps, between_bands, between_periods, number_size }
 
+const shortest_period_size = "00-01h 0kph 0C".size
+
 pub data Plan { bands: List<Band>, messages: Int }
 
 // How many messages have been begun, and the size of the last. Whatever follows can't take more
@@ -80,8 +82,8 @@ fn best_bands(camps: [Camp], limits: Limits, detail: Detail, page: Page) -> Plan
       invariant are_within(hours, limits, tolerance)
       invariant every at in first..end { includes(hours, camps[at]) }
 
-      if best_periods(hours, limits, tolerance, page, from, names_size) is some((periods, place))
-          and is_earlier(place, places[end]) {
+      found = best_periods(hours, limits, tolerance, page, from, names_size, places[end])
+      if found is some((periods, place)) {
         places[end] = place
         last_bands[end] = Band { first, end, periods }
       }
@@ -123,7 +125,7 @@ fn trace_bands(last_bands: [Band?], camps: [Camp], limits: Limits, detail: Detai
   bands
 }
 
-// A band's periods that end at the earliest place, and that place.
+// A band's periods that end at the earliest place, and that place, if it's earlier than `to_beat`.
 fn best_periods(
   hours: Hours,
   limits: Limits,
@@ -131,6 +133,7 @@ fn best_periods(
   page: Page,
   from: Place,
   names_size: Int,
+  to_beat: Place?,
 ) -> (List<Period>, Place)? {
   proved require are_within(hours, limits, tolerance)
   claim if result is some((periods, _)) { divide(periods, hours, limits, tolerance) }
@@ -149,6 +152,13 @@ fn best_periods(
       continue
     }
 
+    // Only for speed: give up where even the shortest of periods would end too late.
+    is_first = start == first_hour
+    soonest = page.after_entry(before, names_size, shortest_period_size, is_first) else continue
+    if not is_earlier(soonest, to_beat) or not is_earlier(soonest, places[hours_per_day]) {
+      continue
+    }
+
     for end in start + 1..hours_per_day + 1 {
       invariant are_last_periods(last_periods, hours, limits, tolerance)
       invariant spread.can_merge(limits, tolerance)
@@ -160,7 +170,7 @@ fn best_periods(
       if not spread.can_merge(limits, tolerance) { break }
       period = Period { start, end, worst: spread.worst }
       size = wording.period_size(period, limits)
-      if page.after_entry(before, names_size, size, start == first_hour) is some(place)
+      if page.after_entry(before, names_size, size, is_first) is some(place)
           and is_earlier(place, places[end]) {
         places[end] = place
         last_periods[end] = period
@@ -169,6 +179,7 @@ fn best_periods(
   }
 
   last = try places[hours_per_day]
+  if not is_earlier(last, to_beat) { return none }
   (trace_periods(last_periods, hours, limits, tolerance), last)
 }
 
