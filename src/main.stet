@@ -152,7 +152,7 @@ fn print_day(day: Day, settings: Settings) {
 
   if bulletin.messages.size > settings.wanted_messages {
     io.print_error(
-      "peakcast: {day.date} takes {bulletin.messages.size} messages, not {settings.wanted_messages}: nothing more can be merged safely"
+      "peakcast: {day.date} takes {bulletin.messages.size} messages, not {settings.wanted_messages}: nothing more can be merged safely to make them fewer"
     )
   }
 }

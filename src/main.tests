@@ -139,8 +139,21 @@ test "a day that can't fit gets more messages, and a warning" with scenarios {
     expect run_command("{limits} --chars 70 --messages 1 forecast.csv") == CommandResult {
       stdout: "20May 1/2 Summit: 05-06h 40kph -30C, 06-07h 41kph -30C !WIND\n"
         + "20May 2/2 C2+C1: 05-07h 14kph -14C 0.5cm/h\n",
-      stderr: "peakcast: 2027-05-20 takes 2 messages, not 1: nothing more can be merged safely\n",
+      stderr: "peakcast: 2027-05-20 takes 2 messages, not 1: nothing more can be merged safely"
+        + " to make them fewer\n",
     }
+  })
+}
+
+test "a day that can't fit keeps the detail that costs no message" with scenarios {
+  rows = ["00:00,Top,8849,10,-9,0", "01:00,Top,8849,30,-9,0", "02:00,Top,8849,90,-31,3"]
+  with_tool(() => {
+    result = run_command(
+      "{limits} --chars 65 --messages 1",
+      input: header + rows.map(row => "2027-05-20T{row}\n").join(""),
+    )
+    expect result.stdout.starts_with("20May 1/2 Top: 00-01h 10kph -9C, 01-02h 30kph -9C\n")
+    expect result.stderr.ends_with("nothing more can be merged safely to make them fewer\n")
   })
 }
 
