@@ -123,15 +123,13 @@ pub fn Forecast.limit_options(self) -> Text {
     + " --max-snow {@limits.snow / 100}.{@limits.snow % 100 / 10}"
 }
 
-pub fn Forecast.longest_name(self) -> Int {
-  @days.flat_map(day => day.camps.map(camp => camp.name.size)).max() else panic("there's a camp")
-}
-
 pub fn Day.messages_in(self, printed: Str) -> List<Str> {
   printed.lines().filter(line => line.starts_with("{@date} "))
 }
 
-pub fn Forecast.check_messages(self, printed: Str, max_chars: Int) {
+// `summit_error` is how much worse than its rounded figures the summit may be told. The other camps
+// may be told three times that.
+pub fn Forecast.check_messages(self, printed: Str, max_chars: Int, summit_error: Figures? = none) {
   expect printed == @days.map(day => day.messages_in(printed).join("\n") + "\n").join("")
   for day in @days {
     var unreported = copy day.camps
@@ -141,14 +139,14 @@ pub fn Forecast.check_messages(self, printed: Str, max_chars: Int) {
       expect message.bytes.all(c => c.is_letter() or c.is_digit() or " -+.,:;/!_'".has(c))
       body = message.strip_prefix("{day.date} {at + 1}/{messages.size} ")
         else panic("misnumbered: {message}")
-      for band in body.split_text("; ") { check_band(band, @limits, edit unreported) }
+      for band in body.split_text("; ") { check_band(band, @limits, summit_error, edit unreported) }
     }
 
     expect unreported.all(camp => camp.hours.all(hour => hour is none))
   }
 }
 
-fn check_band(band: Str, limits: Figures, edit unreported: List<Camp>) {
+fn check_band(band: Str, limits: Figures, summit_error: Figures?, edit unreported: List<Camp>) {
   (names, some(periods)) = band.cut_text(": ") else panic("no camps: {band}")
   places = names.split('+')
     .map(name => unreported.find_where(camp => camp.name == name) else panic("made up: {name}"))
@@ -173,11 +171,19 @@ fn check_band(band: Str, limits: Figures, edit unreported: List<Camp>) {
       }
     }
 
-    check_period(words, covered, limits)
+    shown = check_period(words, covered, limits)
+    error = summit_error else continue
+    factor = if places[0] == 0 { 1 } else { 3 }
+    for actual in covered {
+      expect shown.wind - actual.wind < factor * error.wind + 100
+      expect actual.temperature - shown.temperature < factor * error.temperature + 100
+      expect shown.snow - actual.snow < factor * error.snow + 10
+    }
   }
 }
 
-fn check_period(words: [Str], covered: [Figures], limits: Figures) {
+// Returns the figures that the period shows.
+fn check_period(words: [Str], covered: [Figures], limits: Figures) -> Figures {
   wind = number(words[1], "kph") * 100
   temperature = number(words[2], "C") * 100
   var snow = 0
@@ -197,6 +203,7 @@ fn check_period(words: [Str], covered: [Figures], limits: Figures) {
   expect covered.any(actual => wind - actual.wind < 100)
   expect covered.any(actual => actual.temperature - temperature < 100)
   expect covered.any(actual => snow - actual.snow < 10)
+  Figures { wind, temperature, snow }
 }
 
 fn number(word: Str, unit: Str) -> Int {

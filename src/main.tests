@@ -70,8 +70,8 @@ test "each message, read alone, is true to the forecast" (seed: u64, spare: Spar
     with scenarios {
   forecast = climber.random_forecast(seed, max_camps: 7, max_hours: 24)
 
-  // Any period fits in 64 characters and its camp's name.
-  chars = 64 + forecast.longest_name() + spare
+  // A heading such as 168/168 is four characters longer than 1/1.
+  chars = model.longest_single_hour(forecast) + 4 + spare
   with_tool(() => {
     result = run_command(
       "{forecast.limit_options()} --chars {chars} --messages {wanted}",
@@ -82,6 +82,24 @@ test "each message, read alone, is true to the forecast" (seed: u64, spare: Spar
 
     // Each day that takes too many messages gets one warning.
     expect result.stderr.lines().size == result.stdout.count(" {wanted + 1}/")
+    for day in forecast.days {
+      plain = model.messages_by_hazard(day, forecast.limits, chars) else continue
+      expect day.messages_in(result.stdout).size <= max(plain, wanted)
+    }
+  })
+}
+
+test "with messages to spare, the summit is followed three times as closely" (seed: u64)
+    with scenarios {
+  forecast = climber.random_forecast(seed, max_camps: 7, max_hours: 24)
+  with_tool(() => {
+    result = run_command("{forecast.limit_options()} --messages 168", input: forecast.csv)
+    expect result.exit_code == 0 and result.stderr == ""
+    forecast.check_messages(result.stdout, 160, summit_error: climber.Figures {
+      wind: 300,
+      temperature: 100,
+      snow: 30,
+    })
   })
 }
 
@@ -93,9 +111,7 @@ fn check_against_model(seed: u64) {
   var rng = random.new(~seed)
   (max_camps, max_hours) = small_days[rng.below(small_days.size)]
   forecast = climber.random_forecast(seed, max_camps, max_hours)
-  needed = forecast.days.map(day => model.longest_single_hour(day, forecast.limits)).max()
-    else panic("there's a day")
-  chars = needed - 1 + rng.below([3, 8, 40, 100][rng.below(4)])
+  chars = model.longest_single_hour(forecast) - 1 + rng.below([3, 8, 40, 100][rng.below(4)])
   wanted = 1 + rng.below([2, 12][rng.below(2)])
   result = run_command(
     "{forecast.limit_options()} --chars {chars} --messages {wanted}",

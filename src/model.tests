@@ -1,6 +1,6 @@
 // Tries every safe way to merge a small day, writes each one out, and counts its messages. It's
 // written from the README alone, and nothing here calls the program's code.
-import ./climber { Camp, Day, Figures }
+import ./climber { Camp, Day, Figures, Forecast }
 
 // A band's names, and one of its periods.
 data Entry { names: Text, period: Text }
@@ -85,13 +85,31 @@ fn message_count(date: Str, entries: [Entry], max_chars: Int) -> Int? {
   panic("this day is too large for the model")
 }
 
-// The size of the longest message that has one hour at one camp, if it's headed 1/1.
-pub fn longest_single_hour(day: Day, limits: Figures) -> Int {
-  var longest = 0
+// One of the ways, for a day that's too large to try them all: each camp by itself, with a new
+// period only where it has to have one.
+pub fn messages_by_hazard(day: Day, limits: Figures, max_chars: Int) -> Int? {
+  var entries = List<Entry>()
   for camp in day.camps {
-    for hour in 0..24 {
-      entry = merged_entry([camp], hour, hour + 1, limits) else continue
-      longest = max(longest, "{day.date} 1/1 {entry.names}: {entry.period}".size)
+    var start = 0
+    for end in 1..=24 {
+      if end < 24 and merged_entry([camp], start, end + 1, limits) is not none { continue }
+      if merged_entry([camp], start, end, limits) is some(entry) { entries.push(entry) }
+      start = end
+    }
+  }
+
+  message_count(day.date, entries, max_chars)
+}
+
+// The size of the longest message that has one hour at one camp, if it's headed 1/1.
+pub fn longest_single_hour(forecast: Forecast) -> Int {
+  var longest = 0
+  for day in forecast.days {
+    for camp in day.camps {
+      for hour in 0..24 {
+        entry = merged_entry([camp], hour, hour + 1, forecast.limits) else continue
+        longest = max(longest, "{day.date} 1/1 {entry.names}: {entry.period}".size)
+      }
     }
   }
 
