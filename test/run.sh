@@ -39,6 +39,10 @@ check_messages $((3650 * 6 * 24))
 forecast 1 4000 | condense > messages 2> warnings
 check_messages $((4000 * 24))
 
+# Inside these limits any camps may merge, which gives the search for fewer messages the most to try.
+forecast 1 4000 | "$PROGRAM" --max-wind 90 --min-temp -50 --max-snow 9 > messages 2> warnings
+check_messages $((4000 * 24))
+
 code=0
 condense "$examples/everest.csv" > /dev/full 2> error || code=$?
 [ "$code" = 3 ] || { echo "a full disk gave exit code $code"; exit 1; }

@@ -1,0 +1,38 @@
+#!/bin/sh
+# Checks that the memory of the built program, $PROGRAM, doesn't grow with the days (rule 7).
+set -eu
+
+if ! env time -f %M true 2> /dev/null; then
+  echo "measuring memory needs GNU time" > "$SKIP_FILE"
+  exit 0
+fi
+
+# Prints a forecast for $1 days at six camps, some calm and some stormy. Each day's camps have new
+# names, so that even keeping the names would show.
+forecast() {
+  awk -v days="$1" 'BEGIN {
+    print "time,camp,altitude_m,wind_kph,temp_c,snow_cm"
+    for (day = 0; day < days; day++) for (hour = 0; hour < 24; hour++) for (camp = 0; camp < 6; camp++)
+      printf "%d-05-%02dT%02d:00,C%d.%d,%d,%.1f,-20,0\n", 2027 + int(day / 31), 1 + day % 31, hour,
+        camp, day, 4000 + camp, 30 + 10 * (day % 3) * sin(day + hour / 3 + camp / 9)
+  }'
+}
+
+# Prints the peak memory in KB of a run on $1 days, from the file $2.
+peak() {
+  env time -o peak -f %M "$PROGRAM" --max-wind 40 --min-temp -30 --max-snow 2 --chars 90 "$2" \
+    > messages 2> warnings || { tail -1 warnings >&2; exit 1; }
+  [ "$(grep -c '^[0-9]*May 1/' messages)" = "$1" ] || { echo "a day is missing" >&2; exit 1; }
+  cat peak
+}
+
+forecast 30 > month.csv
+forecast 10000 > years.csv
+month=$(peak 30 month.csv)
+from_file=$(peak 10000 years.csv)
+from_pipe=$(cat years.csv | peak 10000 -)
+
+# A megabyte is about 100 bytes for each day.
+for years in "$from_file" "$from_pipe"; do
+  [ "$years" -le $((month + 1024)) ] || { echo "30 days took $month KB, and 10,000 took $years KB"; exit 1; }
+done
