@@ -57,7 +57,16 @@ fn run(options: Options) {
   claim before io.write_stdout(_) { has_no_bad_row() }
   claim if succeeds { has_no_bad_row() and print_day never failed }
 
-  // Each row that's read is gathered, and each day that's gathered is printed.
+  // Each line is parsed, each row is gathered, and each day is printed once.
+  claim if succeeds {
+    last io.Reader.read_line returned none
+      and RowReader.add_line.calls.size == io.Reader.read_line.calls.size - 1
+  }
+
+  claim if succeeds {
+    print_day.calls.size == 1 + DayGatherer.add.calls.count(call => call.result is some(some(_)))
+  }
+
   claim if succeeds {
     after RowReader.add_line(_, _) returned some(row) {
       any DayGatherer.add(_, added) returned _ { identical(added, row) }
