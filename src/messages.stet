@@ -59,8 +59,6 @@ pub fn pack(date: time.Date, entries: [Entry], max_chars: Int) -> List<Message> 
   // It never shrinks, and it settles once its digits have.
   var total = 1
   loop {
-    invariant 0 <= total <= max(entries.size, 1)
-
     messages = pack_with_total(date, entries, max_chars, total)
     if messages.size == total { return messages }
     total = messages.size
@@ -76,11 +74,6 @@ fn pack_with_total(date: time.Date, entries: [Entry], max_chars: Int, total: Int
 
   var messages = List<Message>(), first: Size = 0
   while first < entries.size {
-    invariant messages.size <= first <= entries.size
-    invariant every at in 0..entries.size {
-      messages.count(message => message.first <= at < message.end) == if at < first { 1 } else { 0 }
-    }
-
     proof wording.heading_grows(date, messages.size + 1, total, entries.size)
     message = fill(heading(date, messages.size + 1, total), entries, first, max_chars)
     first = message.end

@@ -38,6 +38,7 @@ pub fn entries_for(bands: [Band], camps: [Camp], limits: Limits) -> List<Entry> 
 
   var entries = List<Entry>()
   for done, band in bands {
+    // The entries so far are the words of the bands so far.
     invariant are_worded(entries, reports_in(bands[..done]), camps, limits)
 
     names = wording.camp_names(camps[band.first..band.end])

@@ -71,15 +71,12 @@ fn best_bands(camps: [Camp], limits: Limits, detail: Detail, page: Page) -> Plan
   var last_bands: List<Band?> = List.filled(camps.size + 1, none)
   places[0] = Place { messages: 0, size: 0 }
   for first in 0..camps.size {
-    invariant are_last_bands(last_bands, camps, limits, detail)
-
     from = places[first] else continue
     tolerance = detail.tolerance(first)
     var hours = hours_at(camps[first]), end: Size = first + 1, names_size = camps[first].name.size
     while names_size <= page.max_chars {
       invariant are_last_bands(last_bands, camps, limits, detail)
       invariant first < end <= camps.size and (first > 0 or end == 1)
-      invariant are_within(hours, limits, tolerance)
       invariant every at in first..end { includes(hours, camps[at]) }
 
       found = best_periods(hours, limits, tolerance, page, from, names_size, places[end])
@@ -111,7 +108,6 @@ fn trace_bands(last_bands: [Band?], camps: [Camp], limits: Limits, detail: Detai
 
   var bands = List<Band>(), end: Size = camps.size
   while end > 0 {
-    invariant end <= camps.size and every band in bands { band.is_true_to(camps, limits, detail) }
     invariant every at in 0..camps.size {
       bands.count(band => band.first <= at < band.end) == if at < end { 0 } else { 1 }
     }
@@ -144,8 +140,6 @@ fn best_periods(
   places[0] = from
   first_hour = hours.find_where(hour => hour is not none)
   for start in 0..hours_per_day {
-    invariant are_last_periods(last_periods, hours, limits, tolerance)
-
     before = places[start] else continue
     var spread = hours[start] else {
       places[start + 1] = before
@@ -161,7 +155,6 @@ fn best_periods(
 
     for end in start + 1..hours_per_day + 1 {
       invariant are_last_periods(last_periods, hours, limits, tolerance)
-      invariant spread.can_merge(limits, tolerance)
       invariant every hour in start..end - 1 {
         hours[hour] is some(part) and spread.holds(part.mildest) and spread.holds(part.worst)
       }
@@ -215,7 +208,6 @@ fn trace_periods(
 
   var periods = List<Period>(), end: Boundary = hours_per_day
   while end > 0 {
-    invariant every period in periods { period.sums_up(hours, limits, tolerance) }
     invariant every hour in 0..hours_per_day {
       times_covered(periods, hour) == if hour < end or hours[hour] is none { 0 } else { 1 }
     }

@@ -98,6 +98,8 @@ fn first_step(lowest: Step, highest: Step, has_passed: fn(Int) -> Bool) -> Int {
   var before = lowest - 1, passed = highest
   while passed - before > 1 {
     invariant lowest - 1 <= before < passed <= highest
+
+    // The step stays between these two.
     invariant not has_passed(before) and has_passed(passed)
 
     middle = (before + passed) / 2

@@ -12,8 +12,6 @@ spec fn listed(is_there: Bool, word: [u8]) -> [[u8]] {
 proof fn one_more_word(text: [u8], is_there: Bool, word: [u8]) {
   require not word.has(' ')
   claim (text + spaced(is_there, word)).parts(' ') == text.parts(' ') + listed(is_there, word)
-
-  parts_join(text, ' ', word)
 }
 
 spec fn snow_word(tenths: Size) -> [u8] {
@@ -24,10 +22,6 @@ proof fn snow_reads_back(tenths: Size) {
   claim tenths_before("cm/h", snow_word(tenths)) == tenths
   claim not snow_word(tenths).has(' ') and snow_word(tenths)[0] != '!'
   claim snow_words(tenths) == spaced(tenths > 0, snow_word(tenths))
-
-  decimal_back(tenths / 10)
-  decimal_back(tenths % 10)
-  prove decimal(tenths % 10).size == 1
 }
 
 proof fn period_splits(period: Period, limits: Limits) {
