@@ -85,6 +85,14 @@ fn run(options: Options) {
       and identical(printed, day)
   }
 
+  // No rows are dropped by starting afresh, or by finishing a day that isn't then printed.
+  claim DayGatherer.new.calls.size <= 1
+  claim if succeeds {
+    after DayGatherer.finish(_) returned some(day) {
+      any print_day(printed, _) returned _ { identical(printed, day) }
+    }
+  }
+
   // The limits are the ones on the command line.
   claim before print_day(_, settings) {
     settings.limits.max_wind == options.max_wind
