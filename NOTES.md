@@ -20,6 +20,8 @@
    its camps, its hours and its units.
 6. The summit is never merged with another camp, and its weather is followed more closely.
 7. Only one day is held at a time, and nothing is printed for the day being held when a row is bad.
+8. A day is refused, or takes more messages than were asked for, only if no merging that's safe
+   does better.
 
 ## Other rules
 - Wind is rounded up to a whole km/h, temperature down to a whole degree, and snow up to 0.1 cm, from
@@ -35,7 +37,12 @@
   were printed before an error stay printed, so check the exit code before sending.
 - Each day has its own camps and its own summit. Camps at the same altitude are in order of name.
 - Even with room to spare, the summit's hours merge within 3 km/h, 1 degree and 0.3 cm, and other
-  camps' within three times that.
+  camps' within three times that, if the merged period fits in a message.
 - Camps merge only with their neighbors in altitude, and only for a whole day. They need forecasts
-  for the same hours, on the same side of each limit, and names that leave room for any period.
+  for the same hours, and to be on the same side of each limit. Their names have to leave room for
+  any period, unless the day only fits, or takes fewer messages, without that.
+- A day that can't fit `--messages` still keeps detail that costs no extra message, so the warning
+  doesn't mean that every period left is across a limit from the next.
+- If `--chars` is too small for a merged period, its hours are sent apart. If a day is refused, the
+  error quotes a single hour that doesn't fit.
 - Periods end at midnight, so a spell that runs past it appears in both days.

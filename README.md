@@ -38,25 +38,56 @@ any order. Each day is printed as soon as the next begins, so memory doesn't gro
 
 To fit a day, it merges more and more freely. The highest camp is the summit, which stays on its
 own, is followed three times as closely as the others, and more closely still if there's room left.
-If the crossings of the limits need more messages than `--messages`, they get them, with a warning.
+If that doesn't fit, it searches all the safe ways to merge the day. If none fits `--messages`, the
+day gets the fewest messages that it can have, with a warning.
 
 It exits with 1 for a mistake in the forecast, with 2 for a wrong option, a file that can't be read
-or a `--chars` too small for one period, and with 3 if output was lost.
+or a `--chars` too small for the day however it's merged, and with 3 if output was lost.
 
 ## What's proved
-Whenever a day's messages are made, from its figures as they were read:
+The proofs start from a row's cells, once each figure has been parsed to the nearest float. They end
+at the bytes that are written to standard output. They're about runs that end without a panic.
+
+From a row to a day:
+- Each figure is taken from its own column, and rounded to the next step toward worse weather. That
+  never moves it across a limit, and the rounding refuses no figure that's in range.
+- In a run that succeeds, every line is parsed, every row is gathered, and each day is printed once.
+- A day has each of its rows at that row's camp and hour, and nothing else. The highest camp is
+  first.
+- A row that was parsed is refused just when it goes back a day, repeats a camp's hour or changes
+  a camp's altitude. Once a row is found to be bad, no more is printed and the run fails.
+
+From a day to its printed lines, with the limits and `--chars` that were given:
 - No message is longer than `--chars`.
 - Each forecast hour is in exactly one period for each camp, and no other hour is in any.
 - A period's figures never understate the wind, the cold or the snow of any of its hours.
 - All of a period's hours are on the same side of each limit as its figures.
 - The summit is never merged with another camp, and has a tighter tolerance than the rest.
-- Each worded period is in exactly one message, whole, after a heading and its camps' names.
+- Each line is exactly its date, its number and the total, and then whole periods, each after its
+  own camps' names. Each period is in exactly one line.
+- A period's words read back as its own hours and figures, with a `!` mark just when it's beyond
+  that limit.
+- A day isn't refused if each of its hours at each camp would fit in a message of its own. That
+  allows for the longest heading that it would then have, such as `20May 144/144`.
+- A day gets a warning just when it has more messages than `--messages`.
 
 ## What's only tested
-- Reading the CSV, rounding its figures, sorting it into days and camps, and printing.
-- Putting periods into words: that the dates, names, hours, figures and `!` marks are the right ones.
-  A separate reader checks the printed messages for generated forecasts, one at a time, against the
-  unrounded input.
-- That a day does get its messages, that it fits `--messages` when it can, and that spare characters
-  go to the summit.
+- Splitting the CSV into rows and named cells, and reading the command line, the times and the
+  names.
+- That a day fits `--messages` whenever any safe merging does, that it has the fewest messages when
+  there's a warning, and that it's refused only if no merging fits `--chars`. These are compared with
+  a model that tries every merging of generated days of up to 12 rows. Full days are compared with
+  just one plain merging.
+- How much detail is kept: that the tolerances are the finest when there's room, and that spare
+  characters go to the summit. The proofs would allow a coarser one. A day that fits isn't promised
+  the most detail that could fit.
+- That a whole line can be taken apart in only one way, and that camps and periods are in order.
+  A separate reader checks the messages of generated forecasts, one at a time, against the unrounded
+  input. Those have any limits, awkward names, and figures up to the ends of their ranges.
+- That a run ends without a panic, its exit codes, and that a day is printed when the next begins.
+- Memory: 10,000 days take at most 1 MB more than 30 do. That script needs GNU time.
 - Large input: ten years at six camps, and one day at 4,000.
+
+## What's checked as it runs
+When the search for fewer messages is used, the program panics, before it prints that day, if a plan
+has a gap or a period that's too long. No test has reached either.
