@@ -230,3 +230,11 @@ test "lost output exits with 3" with scenarios {
     expect process.wait_for_exit(1m) == 3
   })
 }
+
+test "99.9, a common mark for a missing temperature, isn't sent as a mild hour" with scenarios {
+  rows = "2027-05-20T05:00,Top,8849,9,-29,0\n2027-05-20T06:00,Top,8849,9,99.9,0\n"
+  with_tool(() => {
+    expect run_command("{limits} --chars 40 --messages 1", input: header + rows)
+      == refusal(1, "line 3: temp_c has to be a number from -99 to 99")
+  })
+}
