@@ -66,7 +66,7 @@ pub fn read_wind(text: Str) -> Wind? {
 }
 
 pub fn read_temperature(text: Str) -> Temperature? {
-  claim (result is not none) == (text.to_float() is some(number) and -99.0 <= number < 100.0)
+  claim (result is not none) == (text.to_float() is some(number) and -99.0 <= number <= 99.0)
   claim if result is some(temperature) {
     text.to_float() is some(number) and is_temperature_for(temperature, number)
   }
