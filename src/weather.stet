@@ -72,7 +72,7 @@ pub fn read_temperature(text: Str) -> Temperature? {
   }
 
   number = try text.to_float()
-  if not (-99.0 <= number < 100.0) { return none }
+  if not (-99.0 <= number <= 99.0) { return none }
   first_step(-98, 100, warmer => number < F64(warmer)) - 1
 }
 

@@ -37,7 +37,7 @@ test "figures with many digits are rounded as integers would be" (thousandths: T
 test "each range is read up to its ends, and no further" {
   expect read_wind("999") == 999 and read_wind("999.01") is none
   expect read_temperature("-99") == -99 and read_temperature("-99.01") is none
-  expect read_temperature("99.9") == 99 and read_temperature("100") is none
+  expect read_temperature("99") == 99 and read_temperature("99.01") is none
   expect read_snowfall("99.9") == 99.9 and read_snowfall("99.91") is none
 }
 
