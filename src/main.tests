@@ -238,3 +238,10 @@ test "99.9, a common mark for a missing temperature, isn't sent as a mild hour" 
       == refusal(1, "line 3: temp_c has to be a number from -99 to 99")
   })
 }
+
+test "a quote that's never closed is reported where it opens" with scenarios {
+  with_tool(() => {
+    expect run_command(limits, input: first_day.replace("06:00,C2", "06:00,\"C2"))
+      == refusal(1, "line 3: a quote isn't closed")
+  })
+}
