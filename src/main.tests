@@ -245,3 +245,47 @@ test "a quote that's never closed is reported where it opens" with scenarios {
       == refusal(1, "line 3: a quote isn't closed")
   })
 }
+
+// What a spreadsheet might save in a column that isn't read.
+const notes: List<Text> = [
+  "",
+  "calm",
+  "\"\"",
+  "\"6\"\" of snow\"",
+  "2027-05-19T18:00",
+  "\"wind, snow,\n\nthen sun, 1, 2, 3, 4\"",
+  "\"from the run of\n2027-05-19T18:00\"",
+]
+
+// Each of the CSV's rows as cells, the header first, with a note at the position `column`.
+fn with_notes(csv: Str, column: Int, edit rng: random.Rng) -> List<List<Text>> {
+  var table = List<List<Text>>()
+  for line in csv.lines() {
+    var cells: List<Text> = line.split(',').map(cell => "{cell}")
+    cells.insert(column, notes[rng.below(notes.size)])
+    table.push(cells)
+  }
+
+  table
+}
+
+fn as_csv(table: [List<Text>]) -> Text { table.map(cells => cells.join(",") + "\n").join("") }
+
+test "a mistake is reported at the line where its row begins" (seed: u64) with scenarios {
+  var rng = random.new(~seed)
+  forecast = climber.random_forecast(seed, max_camps: 3, max_hours: 4)
+  var table = with_notes(forecast.csv, rng.below(7), edit rng)
+  at = 1 + rng.below(table.size - 1)
+  match rng.below(4) {
+    0 => table[at][rng.below(7)] = "\"open"
+    1 => table[at].push("extra")
+    2 => table[at] = table[at].map(cell => cell.replace(":00", ":30"))
+    else => table.insert(at, table[at - 1])
+  }
+
+  line = 1 + as_csv(table[..at]).count("\n")
+  with_tool(() => {
+    result = run_command("{limits} --messages 99", input: as_csv(table))
+    expect result.exit_code == 1 and result.stderr.starts_with("peakcast: line {line}: ")
+  })
+}
