@@ -103,11 +103,10 @@ fn run(options: Options) {
   }
 
   settings = options.settings()
-  var reader = RowReader.new(), gatherer = DayGatherer.new(), line_number = 0
+  var reader = RowReader.new(), gatherer = DayGatherer.new()
   {
     var input = io.reader_or_stdin(options.file?.path())
     while input.read_line() is some(line) {
-      line_number += 1
       if reader.add_line(line) is some(row) and gatherer.add(row) is some(day) {
         print_day(day, settings)
       }
@@ -118,11 +117,11 @@ fn run(options: Options) {
     fail match e {
       BadRow(problem) => Failure {
         fault: :forecast,
-        message: "line {line_number}: {problem.message()}",
+        message: "line {reader.line_number()}: {problem.message()}",
       }
       Conflict(problem) => Failure {
         fault: :forecast,
-        message: "line {line_number}: {problem.message()}",
+        message: "line {reader.line_number()}: {problem.message()}",
       }
       io.Error(reason) => Failure { fault: :setup, message: "{reason}" }
       Failure(failure) => failure

@@ -50,6 +50,9 @@ pub fn RowReader.add_line(edit self, line: [u8]) -> Row? {
   }
 }
 
+// The line on which the latest row began. An unclosed quote may only be noticed many lines later.
+pub fn RowReader.line_number(self) -> Int { @table.line }
+
 // Fails if the input ended partway through a row.
 pub fn RowReader.finish(self) {
   if @table.is_mid_row() { fail BadRow.not_csv(:unclosed_quote) }
