@@ -289,3 +289,17 @@ test "a mistake is reported at the line where its row begins" (seed: u64) with s
     expect result.exit_code == 1 and result.stderr.starts_with("peakcast: line {line}: ")
   })
 }
+
+test "ditto marks in a column of notes don't hide a storm" with scenarios {
+  forecast = """
+    time,camp,altitude_m,wind_kph,temp_c,snow_cm,source
+    2027-05-20T05:00,Top,8849,9,-9,0,model
+    2027-05-20T06:00,Top,8849,9,-9,0,"
+    2027-05-20T07:00,Top,8849,120,-9,0,"
+    2027-05-20T08:00,Top,8849,9,-9,0,model
+    """
+  with_tool(() => {
+    expect run_command(limits, input: forecast)
+      == refusal(1, "line 3: a quote isn't closed until a later row")
+  })
+}
