@@ -303,3 +303,24 @@ test "ditto marks in a column of notes don't hide a storm" with scenarios {
       == refusal(1, "line 3: a quote isn't closed until a later row")
   })
 }
+
+test "notes change no message, and stray quotes in them never lose a row" (seed: u64)
+    with scenarios {
+  var rng = random.new(~seed)
+  forecast = climber.random_forecast(seed, max_camps: 3, max_hours: 4)
+  column = rng.below(7)
+  var table = with_notes(forecast.csv, column, edit rng)
+  with_tool(() => {
+    plain = run_command("{limits} --messages 99", input: forecast.csv)
+    expect plain.exit_code == 0
+    expect run_command("{limits} --messages 99", input: as_csv(table)) == plain
+
+    opens = rng.below(table.size - 1)
+    closes = opens + 1 + rng.below(min(3, table.size - 1 - opens))
+    table[opens][column] = if rng.below(2) == 0 { "\"" } else { "\"gusty" }
+    table[closes][column] = if rng.below(2) == 0 { "\"" } else { "6\"" }
+    result = run_command("{limits} --messages 99", input: as_csv(table))
+    expect result.exit_code == 1 and plain.stdout.starts_with(result.stdout)
+    expect result.stderr.starts_with("peakcast: line {1 + as_csv(table[..opens]).count("\n")}: ")
+  })
+}
