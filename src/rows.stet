@@ -16,6 +16,7 @@ pub data Row { date: time.Date, hour: time.Hour, camp: Text, altitude: Altitude,
 
 pub type BadRow =
   | not_csv(csv.ErrorKind)
+  | hidden_row
   | missing_column(Text)
   | time
   | camp
@@ -27,6 +28,7 @@ pub type BadRow =
 pub fn BadRow.message(self) -> Text {
   match self {
     :not_csv(kind) => "{kind.message()}"
+    :hidden_row => "a quote isn't closed until a later row"
     :missing_column(name) => "there's no column {name}; the header needs {columns.join(",")}"
     :time => "time has to be a whole hour with no zone, such as 2027-05-20T06:00"
     :camp => "camp has to be a name of ASCII letters, digits, spaces and - . _ '"
@@ -43,11 +45,23 @@ pub fn RowReader.new() -> RowReader { RowReader { table: csv.named_line_reader('
 
 // Returns none for the header, a blank line, or a line that ends inside quotes.
 pub fn RowReader.add_line(edit self, line: [u8]) -> Row? {
-  match @table.add_line(line) {
-    :row => @row()
-    :need_input => none
-    :invalid(kind) => fail BadRow.not_csv(kind)
+  began_in_quotes = @table.is_mid_row()
+  step = @table.add_line(line)
+  if step is :invalid(kind) { fail BadRow.not_csv(kind) }
+  if began_in_quotes and not @table.is_mid_row() {
+    cells = if step is :row { @table.row } else { @table.names }
+    if cells.any(cell => hides_a_row(cell)) { fail BadRow.hidden_row }
   }
+
+  if step is :row { @row() } else { none }
+}
+
+// Two stray quotes, such as ditto marks in a column of notes, are valid CSV that makes one cell of
+// all the rows between them. Such a cell has a row's commas and a row's time.
+fn hides_a_row(cell: Str) -> Bool {
+  cell.has('\n')
+    and cell.count(",") >= columns.size - 1
+    and cell.lines().any(line => line.split(',').any(piece => read_hour(piece.trim()) is not none))
 }
 
 // The line on which the latest row began. An unclosed quote may only be noticed many lines later.
