@@ -324,3 +324,12 @@ test "notes change no message, and stray quotes in them never lose a row" (seed:
     expect result.stderr.starts_with("peakcast: line {1 + as_csv(table[..opens]).count("\n")}: ")
   })
 }
+
+test "a mistake in the header is reported there, and not at the first row" with scenarios {
+  missing = refusal(1, "line 1: there's no column time; the header needs {header.trim()}")
+  with_tool(() => {
+    expect run_command(limits, input: first_day.replace("time", "date")) == missing
+    expect run_command(limits, input: next_row) == missing
+    expect run_command(limits, input: "\",{header}\",{next_row}x,{next_row}") == missing
+  })
+}
