@@ -45,15 +45,22 @@ pub fn RowReader.new() -> RowReader { RowReader { table: csv.named_line_reader('
 
 // Returns none for the header, a blank line, or a line that ends inside quotes.
 pub fn RowReader.add_line(edit self, line: [u8]) -> Row? {
-  began_in_quotes = @table.is_mid_row()
-  step = @table.add_line(line)
-  if step is :invalid(kind) { fail BadRow.not_csv(kind) }
-  if began_in_quotes and not @table.is_mid_row() {
-    cells = if step is :row { @table.row } else { @table.names }
-    if cells.any(cell => hides_a_row(cell)) { fail BadRow.hidden_row }
+  had_header = not @table.names.is_empty()
+  match @table.add_line(line) {
+    :row => @row()
+    :need_input => {
+      if not had_header and not @table.names.is_empty() { check_header(@table.names) }
+      none
+    }
+    :invalid(kind) => fail BadRow.not_csv(kind)
   }
+}
 
-  if step is :row { @row() } else { none }
+fn check_header(names: [Text]) {
+  if names.any(name => hides_a_row(name)) { fail BadRow.hidden_row }
+  for column in columns {
+    if not names.has(column) { fail BadRow.missing_column(column) }
+  }
 }
 
 // Two stray quotes, such as ditto marks in a column of notes, are valid CSV that makes one cell of
@@ -86,6 +93,7 @@ fn RowReader.row(self) -> Row {
       and weather.is_snowfall_for(result.weather.snow, snow)
   }
 
+  if @table.row.any(cell => hides_a_row(cell)) { fail BadRow.hidden_row }
   (date, hour) = read_hour(@cell("time")) else fail BadRow.time
   camp = @cell("camp")
   if camp.is_empty() or not camp.bytes.all(c => name_characters.has(c)) { fail BadRow.camp }
@@ -98,7 +106,7 @@ fn RowReader.row(self) -> Row {
 }
 
 fn RowReader.cell(self, column: Str) -> Str {
-  (@table.get(column) else fail BadRow.missing_column(column)).trim()
+  (@table.get(column) else panic("the header was checked for each column")).trim()
 }
 
 fn read_hour(text: Str) -> (time.Date, time.Hour)? {
