@@ -333,3 +333,13 @@ test "a mistake in the header is reported there, and not at the first row" with 
     expect run_command(limits, input: "\",{header}\",{next_row}x,{next_row}") == missing
   })
 }
+
+test "a line that never ends is refused without holding all of it" with scenarios {
+  with_tool(() => {
+    process = start_command(limits)
+    process.type_text(first_day + next_row + "x".repeat(3 << 20))
+    expect process.wait_for_exit(1m) == 1
+    expect process.stdout() == first_message
+    expect process.stderr() == "peakcast: line 9: a row is too long\n"
+  })
+}

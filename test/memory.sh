@@ -36,3 +36,12 @@ from_pipe=$(cat years.csv | peak 10000 -)
 for years in "$from_file" "$from_pipe"; do
   [ "$years" -le $((month + 1024)) ] || { echo "30 days took $month KB, and 10,000 took $years KB"; exit 1; }
 done
+
+# With only a CR after each row, the whole forecast is one line. It's refused before it's all held.
+tr '\n' '\r' < years.csv > one_line.csv
+code=0
+env time -o peak -f %M "$PROGRAM" --max-wind 40 --min-temp -30 --max-snow 2 one_line.csv \
+  > messages 2> error || code=$?
+[ "$code" = 1 ] || { echo "one long line gave exit code $code"; exit 1; }
+one_line=$(tail -1 peak)
+[ "$one_line" -le $((month + 10240)) ] || { echo "one long line took $one_line KB"; exit 1; }
