@@ -12,6 +12,9 @@ import ./weather { Limits, Snowfall, Temperature, Wind }
 // Apart from --help, only `print_day` prints, so its claims cover all of the output.
 claim never uses Stdout except [print_day, cli.read, cli.report]
 
+// This only stops a line from filling memory. The CSV reader refuses a row of half this size.
+const max_line_bytes = 2 << 20
+
 type Count = Int where it >= 1
 
 // Condenses an hourly mountain forecast into a few short messages for each day. The forecast is
@@ -106,7 +109,7 @@ fn run(options: Options) {
   var reader = RowReader.new(), gatherer = DayGatherer.new()
   {
     var input = io.reader_or_stdin(options.file?.path())
-    while input.read_line() is some(line) {
+    while input.read_line(max_line_bytes) is some(line) {
       if reader.add_line(line) is some(row) and gatherer.add(row) is some(day) {
         print_day(day, settings)
       }
@@ -122,6 +125,10 @@ fn run(options: Options) {
       Conflict(problem) => Failure {
         fault: :forecast,
         message: "line {reader.line_number()}: {problem.message()}",
+      }
+      io.Error { reason: :too_large, line_number, .. } => Failure {
+        fault: :forecast,
+        message: "line {line_number}: {BadRow.not_csv(:row_too_long).message()}",
       }
       io.Error(reason) => Failure { fault: :setup, message: "{reason}" }
       Failure(failure) => failure
