@@ -43,8 +43,38 @@ pub unique type RowReader { table: csv.LineReader }
 
 pub fn RowReader.new() -> RowReader { RowReader { table: csv.named_line_reader(',') } }
 
+// Each of the row's fields comes from its own column of the latest CSV row.
+spec fn RowReader.has_cells_of(self, row: Row) -> Bool {
+  @table.get("time") is some(when)
+    and read_hour(when.trim()) == (row.date, row.hour)
+    and @table.get("camp")?.trim() == row.camp
+    and @number_in("altitude_m") == row.altitude
+    and @number_in("wind_kph") is some(wind)
+    and @number_in("temp_c") is some(temperature)
+    and @number_in("snow_cm") is some(snow)
+    and weather.is_wind_for(row.weather.wind, wind)
+    and weather.is_temperature_for(row.weather.temperature, temperature)
+    and weather.is_snowfall_for(row.weather.snow, snow)
+}
+
+spec fn RowReader.number_in(self, column: Str) -> F64? {
+  (try @table.get(column)).trim().to_float()
+}
+
 // Returns none for the header, a blank line, or a line that ends inside quotes.
 pub fn RowReader.add_line(edit self, line: [u8]) -> Row? {
+  // No row is skipped, even a bad one.
+  claim if succeeds {
+    csv.LineReader.add_line.calls.size == 1
+      and last csv.LineReader.add_line(_, given) returned step
+      and given == line
+      and if result is some(row) {
+        step is :row and @has_cells_of(row)
+      } else {
+        step is :need_input
+      }
+  }
+
   had_header = not @table.names.is_empty()
   match @table.add_line(line) {
     :row => @row()
@@ -76,22 +106,13 @@ pub fn RowReader.line_number(self) -> Int { @table.line }
 
 // Fails if the input ended partway through a row.
 pub fn RowReader.finish(self) {
+  claim fails == @table.is_mid_row()
+
   if @table.is_mid_row() { fail BadRow.not_csv(:unclosed_quote) }
 }
 
 fn RowReader.row(self) -> Row {
-  claim if succeeds {
-    result.camp == @cell("camp") and result.altitude == @cell("altitude_m").to_float()
-  }
-
-  claim if succeeds {
-    @cell("wind_kph").to_float() is some(wind)
-      and @cell("temp_c").to_float() is some(temperature)
-      and @cell("snow_cm").to_float() is some(snow)
-      and weather.is_wind_for(result.weather.wind, wind)
-      and weather.is_temperature_for(result.weather.temperature, temperature)
-      and weather.is_snowfall_for(result.weather.snow, snow)
-  }
+  claim if succeeds { @has_cells_of(result) }
 
   if @table.row.any(cell => hides_a_row(cell)) { fail BadRow.hidden_row }
   (date, hour) = read_hour(@cell("time")) else fail BadRow.time
