@@ -52,13 +52,30 @@ fn Options.settings(self) -> Settings {
 }
 
 spec fn has_no_bad_row() -> Bool {
-  RowReader.add_line never failed and RowReader.finish never failed and DayGatherer.add never failed
+  io.Reader.read_line never failed
+    and RowReader.add_line never failed
+    and RowReader.finish never failed
+    and DayGatherer.add never failed
 }
 
 fn run(options: Options) {
-  // Nothing is printed once a row is found to be bad, and such a run doesn't succeed.
+  // Nothing is printed once a row is found to be bad or can't be read, and such a run doesn't
+  // succeed.
   claim before io.write_stdout(_) { has_no_bad_row() }
   claim if succeeds { has_no_bad_row() and print_day never failed }
+
+  // Lines are parsed as they were read, no row is made up, and the input doesn't end inside a row.
+  claim before RowReader.add_line(_, parsed) {
+    last io.Reader.read_line returned some(line) and parsed == line
+  }
+
+  claim before DayGatherer.add(_, added) {
+    last RowReader.add_line(_, _) returned some(row) and identical(added, row)
+  }
+
+  claim if succeeds {
+    after RowReader.add_line(_, _) returned _ { RowReader.finish called }
+  }
 
   // Each line is parsed, each row is gathered, and each day is printed once.
   claim if succeeds {
@@ -162,6 +179,16 @@ fn print_day(day: Day, settings: Settings) {
       and (io.print_error called) == (bulletin.messages.size > settings.wanted_messages)
   }
 
+  // Even if this fails, it has tried to print the whole bulletin or nothing.
+  claim io.write_stdout.calls.size <= 1
+  claim before io.write_stdout(bytes) {
+    last bulletins.compose(_, _) returned bulletin
+      and bulletin.is_sound(day, settings)
+      and bytes == as_lines(bulletin.messages)
+  }
+
+  claim if fails and bulletins.fits_hour_by_hour(day, settings) { io.write_stdout failed }
+
   bulletin = bulletins.compose(day, settings) catch TooLong { entry } {
     fail Failure {
       fault: :setup,
@@ -181,6 +208,11 @@ fn print_day(day: Day, settings: Settings) {
 }
 
 fn main() -> u8 {
+  claim if run failed { result != 0 }
+  claim before run(given) {
+    last cli.read<Options> returned options and identical(given, options)
+  }
+
   options = cli.read<Options>("peakcast") catch e { return cli.report(e) }
   run(options) catch failure {
     return io.report(failure.fault.exit_code, "peakcast: {system.unquoted_line(failure.message)}")
