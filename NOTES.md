@@ -9,6 +9,22 @@
   default could pass an hour as safe that the team wouldn't.
 - **How unlike may "similar" weather be?** As unlike as it takes to fit `--messages`, on one side of
   every limit. So with few messages, base camp may be told the cold of a camp far above it.
+- **Should a forecast that's been cut short be refused?** It can't be told from a short one, so it's
+  sent as it is, with exit code 0. If the cut is in a row's last figure, 120 is read as 12. Requiring
+  a final newline would catch that, but refuse files from editors that write none. Requiring all 24
+  hours would catch more, but refuse a forecast that begins at noon.
+- **Should the summit be named?** Today it's each day's highest camp, and any number is an altitude.
+  So a summit at -9999, or tied with another camp, may be merged with others. The alternatives are a
+  `--summit NAME` option, or a range of altitudes, which would refuse feet.
+- **Who gets an extra message, the summit or the camps below?** Today all get finer together, and the
+  summit takes what's left over. So one more message can cost the summit detail: the example at
+  `--chars 140` has 19 summit periods in 9 messages, and 14 in 10. The alternative is to serve the
+  summit in full first, and leave the other camps coarser.
+- **May camps merge past a camp between them, or for part of a day?** Today they don't, so a camp's
+  day is all under one name. Allowing it would save a message on some days that get the warning.
+- **Do digits past the 15th or so count?** Today they don't, so 40.00000000000000001 is inside a limit
+  of 40. Reading them exactly would put 0.10000000000000001, which is how some programs print 0.1,
+  beyond a limit of 0.1.
 
 ## Rules that must always hold
 1. No message is longer than the device allows.
@@ -20,8 +36,8 @@
    its camps, its hours and its units.
 6. The summit is never merged with another camp, and its weather is followed more closely.
 7. Only one day is held at a time, and nothing is printed for the day being held when a row is bad.
-8. A day is refused, or takes more messages than were asked for, only if no merging that's safe
-   does better.
+8. A day is refused, or takes more messages than were asked for, only if no safe merging of hours,
+   and of neighboring camps for the whole day, does better.
 
 ## Other rules
 - Wind is rounded up to a whole km/h, temperature down to a whole degree, and snow up to 0.1 cm, from
@@ -30,7 +46,11 @@
   kelvins and marks such as -9999. A blank figure is refused, so leave out the row of an unknown hour.
 - A camp's name has only ASCII letters, digits, spaces and `- . _ '`, since a device may count other
   characters as several. It's matched exactly, and never shortened.
-- Columns may be in any order, and others are ignored. A time may have a space for its `T`.
+- Columns may be in any order, and others are ignored, but no two may have the same name. A row has
+  to be UTF-8, and at most 1 MiB. A time may have a space for its `T`.
+- A quoted cell may span lines, unless it has five or more commas with a time between them. That's
+  taken for rows that were hidden by stray quotes, and refused.
+- An error names the line where its row begins.
 - A second row for a camp's hour, a second altitude for it within a day, and no rows at all are errors.
 - A day ends at the first row with a later date, or at the end of the input, with or without a
   newline. So a forecast that's cut short, or sorted by camp, can print an incomplete day. Days that

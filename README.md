@@ -15,7 +15,8 @@ That turns 144 rows for six camps into three messages, one to a line:
 ## Reading a message
 - `20May 2/3` is the second of three messages for 20 May. Each can be read without the others.
 - `C2+C1+BC:` names the camps that the periods after it are for, from the highest down.
-- `05-14h` is from 05:00 until 14:00. An hour that's in no period had no forecast.
+- `05-14h` is from 05:00 until 14:00. A camp's periods may go on in the next message. An hour that's
+  in none of the day's messages had no forecast.
 - `38kph -30C 1.2cm/h` is the strongest wind, the lowest temperature and the heaviest snowfall in
   any of those hours, at any of those camps. Snow is left out if there's none.
 - `!WIND`, `!COLD` and `!SNOW` mean that every hour of the period is beyond that limit. Without the
@@ -34,12 +35,14 @@ any order. Each day is printed as soon as the next begins, so memory doesn't gro
 |-|-|
 | `--max-wind KPH`, `--min-temp CELSIUS`, `--max-snow CM` | The team's limits, all required. Snow is for one hour. A figure that equals its limit is inside it. |
 | `--chars N` | The most characters in a message, 160 by default. |
-| `--messages N` | How many messages a day should fit in, 3 by default. More buys more detail. |
+| `--messages N` | How many messages a day should fit in, 3 by default. More leaves room for more detail. |
 
 To fit a day, it merges more and more freely. The highest camp is the summit, which stays on its
 own, is followed three times as closely as the others, and more closely still if there's room left.
-If that doesn't fit, it searches all the safe ways to merge the day. If none fits `--messages`, the
-day gets the fewest messages that it can have, with a warning.
+If that doesn't fit, it searches all the safe ways to merge a camp's hours, and to merge neighboring
+camps for the whole day. If none fits `--messages`, the day gets the fewest messages of any of them,
+with a warning. The search's time grows with the camps times the camps that a message can name, so
+4,000 camps take a few seconds at 160 characters, and most of a minute at 12,000.
 
 It exits with 1 for a mistake in the forecast, with 2 for a wrong option, a file that can't be read
 or a `--chars` too small for the day however it's merged, and with 3 if output was lost.
@@ -51,43 +54,51 @@ at the bytes that are written to standard output. They're about runs that end wi
 From a row to a day:
 - Each figure is taken from its own column, and rounded to the next step toward worse weather. That
   never moves it across a limit, and the rounding refuses no figure that's in range.
-- In a run that succeeds, every line is parsed, every row is gathered, and each day is printed once.
+- In a run that succeeds, every line goes to the CSV reader as it was read, every row that it finds
+  is gathered, and each day is printed once. No row is made up.
 - A day has each of its rows at that row's camp and hour, and nothing else. The highest camp is
   first.
 - A row that was parsed is refused just when it goes back a day, repeats a camp's hour or changes
-  a camp's altitude. Once a row is found to be bad, no more is printed and the run fails.
+  a camp's altitude.
+- Once a row is found to be bad or a read fails, no more is printed, and the exit code isn't 0.
 
 From a day to its printed lines, with the limits and `--chars` that were given:
 - No message is longer than `--chars`.
 - Each forecast hour is in exactly one period for each camp, and no other hour is in any.
 - A period's figures never understate the wind, the cold or the snow of any of its hours.
 - All of a period's hours are on the same side of each limit as its figures.
-- The summit is never merged with another camp, and has a tighter tolerance than the rest.
+- The summit is never merged with another camp.
 - Each line is exactly its date, its number and the total, and then whole periods, each after its
   own camps' names. Each period is in exactly one line.
 - A period's words read back as its own hours and figures, with a `!` mark just when it's beyond
   that limit.
 - A day isn't refused if each of its hours at each camp would fit in a message of its own. That
   allows for the longest heading that it would then have, such as `20May 144/144`.
+- A day's messages go out in one write, and nothing is printed for a day that's refused.
 - A day gets a warning just when it has more messages than `--messages`.
 
 ## What's only tested
 - Splitting the CSV into rows and named cells, and reading the command line, the times and the
-  names.
-- That a day fits `--messages` whenever any safe merging does, that it has the fewest messages when
-  there's a warning, and that it's refused only if no merging fits `--chars`. These are compared with
+  names. That includes refusing stray quotes that would hide a row, and which line an error names.
+- That a day fits `--messages` whenever any of those mergings does, that it has the fewest messages
+  when there's a warning, and that it's refused only if none fits `--chars`. These are compared with
   a model that tries every merging of generated days of up to 12 rows. Full days are compared with
   just one plain merging.
-- How much detail is kept: that the tolerances are the finest when there's room, and that spare
-  characters go to the summit. The proofs would allow a coarser one. A day that fits isn't promised
-  the most detail that could fit.
+- How much detail is kept: that the summit is followed more closely than the rest, that spare
+  characters go to it, and that the tolerances are the finest when there's room. The proofs would
+  allow any tolerance. A day that fits isn't promised the most detail that could fit.
+- That a period's figures are some hour's. The proofs would allow worse ones on the same side of
+  each limit.
 - That a whole line can be taken apart in only one way, and that camps and periods are in order.
   A separate reader checks the messages of generated forecasts, one at a time, against the unrounded
   input. Those have any limits, awkward names, and figures up to the ends of their ranges.
-- That a run ends without a panic, its exit codes, and that a day is printed when the next begins.
-- Memory: 10,000 days take at most 1 MB more than 30 do. That script needs GNU time.
+- That a run ends without a panic, which exit code a failure has, and that a day is printed when the
+  next begins.
+- Memory: 10,000 days take at most 1 MB more than 30 do, and a line with no end at most 10 MB more.
+  That script needs GNU time.
 - Large input: ten years at six camps, and one day at 4,000.
 
 ## What's checked as it runs
 When the search for fewer messages is used, the program panics, before it prints that day, if a plan
-has a gap or a period that's too long. No test has reached either.
+has a gap or a period that's too long. It also panics if a row lacks a column that was found in the
+header. No test has reached any of these.
