@@ -343,3 +343,31 @@ test "a line that never ends is refused without holding all of it" with scenario
     expect process.stderr() == "peakcast: line 9: a row is too long\n"
   })
 }
+
+const cut_short = "the forecast may have been cut short, and has to end with a newline"
+
+test "a download that broke off doesn't turn a storm into a calm hour" with scenarios {
+  cut = """
+    time,camp,altitude_m,temp_c,snow_cm,wind_kph
+    2027-05-20T05:00,Summit,8849,-28,0,14
+    2027-05-20T06:00,Summit,8849,-28,0,12
+    """
+  with_tool(() => {
+    expect run_command(limits, input: cut) == refusal(1, "line 3: {cut_short}")
+    expect run_command(limits, input: cut + "0\n")
+      == CommandResult { stdout: "20May 1/1 Summit: 05-06h 14kph -28C, 06-07h 120kph -28C !WIND\n" }
+  })
+}
+
+test "a row with no newline doesn't end the day before it, even if it looks whole" with scenarios {
+  cut = header + """
+    2027-05-19T23:00,Summit,8849,45,-28,0
+    2027-05-20T00:00,Summit,8849,30,-28,0
+    2027-05-21T00:00,Summit,8849,30,-28,2
+    """
+  with_tool(() => {
+    scenarios.write_file("cut.csv", cut.replace("\n", "\r\n"))
+    expect run_command("{limits} cut.csv")
+      == refusal(1, "line 4: {cut_short}", "19May 1/1 Summit: 23-24h 45kph -28C !WIND\n")
+  })
+}
