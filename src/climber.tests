@@ -118,6 +118,25 @@ fn hundredths(number: Int) -> Text {
   "{sign}{number.abs() / 100}.{(number.abs() % 100).zero_pad(2)}"
 }
 
+// The forecast with only the hours that are in its first `count` rows.
+pub fn Forecast.first_rows(self, count: Int) -> Forecast {
+  lines = @csv.lines()[..1 + count]
+  var days = copy @days
+  for edit day in days {
+    for edit camp in day.camps {
+      for hour in 0..24 {
+        start = "{day.full_date}T{hour.zero_pad(2)}:00,{camp.name},"
+        if not lines.any(line => line.starts_with(start)) { camp.hours[hour] = none }
+      }
+    }
+
+    day.camps.retain(camp => camp.hours.any(hour => hour is not none))
+  }
+
+  days.retain(day => not day.camps.is_empty())
+  Forecast { limits: @limits, days, csv: lines.join("\n") + "\n" }
+}
+
 pub fn Forecast.limit_options(self) -> Text {
   "--max-wind {@limits.wind / 100} --min-temp {@limits.temperature / 100}"
     + " --max-snow {@limits.snow / 100}.{@limits.snow % 100 / 10}"

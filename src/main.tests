@@ -371,3 +371,42 @@ test "a row with no newline doesn't end the day before it, even if it looks whol
       == refusal(1, "line 4: {cut_short}", "19May 1/1 Summit: 23-24h 45kph -28C !WIND\n")
   })
 }
+
+// Cuts one row, or the header, after each of its bytes. Any column may be the last.
+test "wherever a forecast is cut off, what's sent is true to the whole one" (seed: u64)
+    with scenarios {
+  var rng = random.new(~seed)
+  forecast = climber.random_forecast(seed, max_camps: 3, max_hours: 3)
+  turn = rng.below(7)
+  ending = if rng.below(2) == 0 { "\n" } else { "\r\n" }
+  rows = with_notes(forecast.csv, rng.below(7), edit rng)
+    .map(cells => as_csv([cells[turn..] + cells[..turn]]).replace("\n", ending))
+  at = rng.below(rows.size)
+  before = rows[..at].join("")
+  options = "{forecast.limit_options()} --messages 99"
+
+  // A day has ended once there's a whole row for the next.
+  var ended = forecast.first_rows(max(at - 1, 0))
+  _ = ended.days.pop()
+
+  with_tool(() => {
+    for size in 1..rows[at].size {
+      cut = before + rows[at][..size]
+      scenarios.write_file("cut.csv", cut)
+      result = if size % 2 == seed % 2 {
+        run_command(options, input: cut)
+      } else {
+        run_command("{options} cut.csv")
+      }
+
+      ended.check_messages(result.stdout, 160)
+      problem = if cut.ends_with("\n") { "a quote isn't closed" } else { cut_short }
+      expect result == refusal(1, "line {1 + before.count("\n")}: {problem}", result.stdout)
+    }
+
+    // A cut between rows can't be told from a short forecast.
+    short = run_command(options, input: before + rows[at])
+    forecast.first_rows(at).check_messages(short.stdout, 160)
+    expect short.exit_code == if at == 0 { 1 } else { 0 }
+  })
+}

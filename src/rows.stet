@@ -63,6 +63,9 @@ spec fn RowReader.number_in(self, column: Str) -> F64? {
 
 // Returns none for the header, a blank line, or a line that ends inside quotes.
 pub fn RowReader.add_line(edit self, line: [u8]) -> Row? {
+  // Without its newline, a line may have lost the end of a figure.
+  claim if succeeds { line.ends_with("\n") }
+
   // No row is skipped, even a bad one.
   claim if succeeds {
     csv.LineReader.add_line.calls.size == 1
