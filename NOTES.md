@@ -9,10 +9,6 @@
   default could pass an hour as safe that the team wouldn't.
 - **How unlike may "similar" weather be?** As unlike as it takes to fit `--messages`, on one side of
   every limit. So with few messages, base camp may be told the cold of a camp far above it.
-- **Should a forecast that's been cut short be refused?** It can't be told from a short one, so it's
-  sent as it is, with exit code 0. If the cut is in a row's last figure, 120 is read as 12. Requiring
-  a final newline would catch that, but refuse files from editors that write none. Requiring all 24
-  hours would catch more, but refuse a forecast that begins at noon.
 - **Should the summit be named?** Today it's each day's highest camp, and any number is an altitude.
   So a summit at -9999, or tied with another camp, may be merged with others. The alternatives are a
   `--summit NAME` option, or a range of altitudes, which would refuse feet.
@@ -38,6 +34,8 @@
 7. Only one day is held at a time, and nothing is printed for the day being held when a row is bad.
 8. A day is refused, or takes more messages than were asked for, only if no safe merging of hours,
    and of neighboring camps for the whole day, does better.
+9. Wherever a forecast is cut off, no message gives a milder figure for an hour than the whole
+   forecast had.
 
 ## Other rules
 - Wind is rounded up to a whole km/h, temperature down to a whole degree, and snow up to 0.1 cm, from
@@ -51,10 +49,13 @@
 - A quoted cell may span lines, unless it has five or more commas with a time between them. That's
   taken for rows that were hidden by stray quotes, and refused.
 - An error names the line where its row begins.
+- A last line with no newline is reported as cut short, whatever else is wrong with it, and even if
+  it's the header. Only a line of over 2 MiB is reported as too long instead. A cut just after a line
+  break in a quoted cell is reported as a quote that isn't closed.
 - A second row for a camp's hour, a second altitude for it within a day, and no rows at all are errors.
-- A day ends at the first row with a later date, or at the end of the input, with or without a
-  newline. So a forecast that's cut short, or sorted by camp, can print an incomplete day. Days that
-  were printed before an error stay printed, so check the exit code before sending.
+- A day ends at the first good row with a later date, or at the end of the input. So a forecast that's
+  cut between rows, or sorted by camp, can print an incomplete day. Days that were printed before an
+  error stay printed, so check the exit code before sending.
 - Each day has its own camps and its own summit. Camps at the same altitude are in order of name.
 - Even with room to spare, the summit's hours merge within 3 km/h, 1 degree and 0.3 cm, and other
   camps' within three times that, if the merged period fits in a message.

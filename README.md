@@ -31,6 +31,11 @@ The forecast is CSV, from a file or standard input, with a row for each hour at 
 Times are whole hours on the team's own clock. Days have to be in order, and a day's rows may be in
 any order. Each day is printed as soon as the next begins, so memory doesn't grow with the days.
 
+The last row has to end with a newline, LF or CR LF, since a download that broke off could turn a
+wind of 120 into 12. Without one it's a bad row, even if it looks whole, so a file from some editors
+needs one added. A cut that falls exactly between rows can't be told from a short forecast, so that
+is still sent.
+
 | Option | Meaning |
 |-|-|
 | `--max-wind KPH`, `--min-temp CELSIUS`, `--max-snow CM` | The team's limits, all required. Snow is for one hour. A figure that equals its limit is inside it. |
@@ -60,6 +65,7 @@ From a row to a day:
   first.
 - A row that was parsed is refused just when it goes back a day, repeats a camp's hour or changes
   a camp's altitude.
+- A line that's found to have no newline is a bad row. Finding that out is only tested.
 - Once a row is found to be bad or a read fails, no more is printed, and the exit code isn't 0.
 
 From a day to its printed lines, with the limits and `--chars` that were given:
@@ -80,6 +86,8 @@ From a day to its printed lines, with the limits and `--chars` that were given:
 ## What's only tested
 - Splitting the CSV into rows and named cells, and reading the command line, the times and the
   names. That includes refusing stray quotes that would hide a row, and which line an error names.
+- That a forecast that's cut off never gives a milder figure for an hour than the whole one had.
+  Generated forecasts are cut after each byte of a row, with any column last.
 - That a day fits `--messages` whenever any of those mergings does, that it has the fewest messages
   when there's a warning, and that it's refused only if none fits `--chars`. These are compared with
   a model that tries every merging of generated days of up to 12 rows. Full days are compared with

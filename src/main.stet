@@ -51,6 +51,12 @@ fn Options.settings(self) -> Settings {
   }
 }
 
+// `read_line` doesn't say whether a line had an ending, but it consumes one along with the line.
+// All else that it drops is a byte-order mark, which no ending is as long as.
+fn had_newline(line: [u8], consumed_bytes: Int) -> Bool {
+  consumed_bytes != line.size and consumed_bytes != line.size + "\u{feff}".size
+}
+
 spec fn has_no_bad_row() -> Bool {
   io.Reader.read_line never failed
     and RowReader.add_line never failed
@@ -67,6 +73,11 @@ fn run(options: Options) {
   // Lines are parsed as they were read, no row is made up, and the input doesn't end inside a row.
   claim before RowReader.add_line(_, parsed) {
     last io.Reader.read_line returned some(line) and parsed == line
+  }
+
+  // The reader is told of each line that has no newline.
+  claim before RowReader.add_line(_, parsed, has_newline) {
+    last had_newline(checked, _) returned found and checked == parsed and found == has_newline
   }
 
   claim before DayGatherer.add(_, added) {
@@ -126,8 +137,11 @@ fn run(options: Options) {
   var reader = RowReader.new(), gatherer = DayGatherer.new()
   {
     var input = io.reader_or_stdin(options.file?.path())
-    while input.read_line(max_line_bytes) is some(line) {
-      if reader.add_line(line) is some(row) and gatherer.add(row) is some(day) {
+    loop {
+      start = input.position()
+      line = input.read_line(max_line_bytes) else break
+      has_newline = had_newline(line, input.position() - start)
+      if reader.add_line(line, has_newline) is some(row) and gatherer.add(row) is some(day) {
         print_day(day, settings)
       }
     }

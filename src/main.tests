@@ -39,8 +39,7 @@ test "reads a file or standard input" with scenarios {
     expect run_command("{limits} -", input: first_day) == printed
 
     // As a spreadsheet saves it.
-    expect run_command(limits, input: "\u{feff}" + first_day.trim().replace("\n", "\r\n"))
-      == printed
+    expect run_command(limits, input: "\u{feff}" + first_day.replace("\n", "\r\n")) == printed
   })
 }
 
@@ -185,7 +184,7 @@ test "a bad row stops the run, and nothing is printed for the day that it's in" 
       "line 9: this row comes after rows for 2027-05-21; sort the forecast by date",
       first_message,
     )
-    expect run_command(limits, input: start + "\"2027")
+    expect run_command(limits, input: start + "\"2027\n")
       == refusal(1, "line 9: a quote isn't closed", first_message)
   })
 }
@@ -369,6 +368,13 @@ test "a row with no newline doesn't end the day before it, even if it looks whol
     scenarios.write_file("cut.csv", cut.replace("\n", "\r\n"))
     expect run_command("{limits} cut.csv")
       == refusal(1, "line 4: {cut_short}", "19May 1/1 Summit: 23-24h 45kph -28C !WIND\n")
+  })
+}
+
+test "a byte-order mark isn't taken for a newline" with scenarios {
+  with_tool(() => {
+    expect run_command(limits, input: "\u{feff}" + header.trim())
+      == refusal(1, "line 1: {cut_short}")
   })
 }
 

@@ -16,6 +16,7 @@ pub data Row { date: time.Date, hour: time.Hour, camp: Text, altitude: Altitude,
 
 pub type BadRow =
   | not_csv(csv.ErrorKind)
+  | cut_short
   | hidden_row
   | missing_column(Text)
   | time
@@ -28,6 +29,7 @@ pub type BadRow =
 pub fn BadRow.message(self) -> Text {
   match self {
     :not_csv(kind) => "{kind.message()}"
+    :cut_short => "the forecast may have been cut short, and has to end with a newline"
     :hidden_row => "a quote isn't closed until a later row"
     :missing_column(name) => "there's no column {name}; the header needs {columns.join(",")}"
     :time => "time has to be a whole hour with no zone, such as 2027-05-20T06:00"
@@ -62,9 +64,9 @@ spec fn RowReader.number_in(self, column: Str) -> F64? {
 }
 
 // Returns none for the header, a blank line, or a line that ends inside quotes.
-pub fn RowReader.add_line(edit self, line: [u8]) -> Row? {
+pub fn RowReader.add_line(edit self, line: [u8], has_newline: Bool) -> Row? {
   // Without its newline, a line may have lost the end of a figure.
-  claim if succeeds { line.ends_with("\n") }
+  claim if succeeds { has_newline }
 
   // No row is skipped, even a bad one.
   claim if succeeds {
@@ -79,7 +81,9 @@ pub fn RowReader.add_line(edit self, line: [u8]) -> Row? {
   }
 
   had_header = not @table.names.is_empty()
-  match @table.add_line(line) {
+  step = @table.add_line(line)  // Even a line that's cut short is counted, for `line_number`.
+  if not has_newline { fail BadRow.cut_short }
+  match step {
     :row => @row()
     :need_input => {
       if not had_header and not @table.names.is_empty() { check_header(@table.names) }

@@ -3,7 +3,7 @@ const header = "time,camp,altitude_m,wind_kph,temp_c,snow_cm\n"
 fn read_rows(text: Str) -> List<Row> {
   var reader = RowReader.new(), rows = List<Row>()
   for line in text.lines() {
-    if reader.add_line(line) is some(row) { rows.push(row) }
+    if reader.add_line(line, has_newline: true) is some(row) { rows.push(row) }
   }
 
   reader.finish()
