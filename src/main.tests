@@ -416,3 +416,31 @@ test "wherever a forecast is cut off, what's sent is true to the whole one" (see
     expect short.exit_code == if at == 0 { 1 } else { 0 }
   })
 }
+
+const three_camps = header + """
+  2027-05-20T05:00,Summit,8849,38,-29,0
+  2027-05-20T05:00,Col,7906,30,-24,0
+  2027-05-20T05:00,BC,5364,10,-8,0
+
+  """
+
+const bad_altitude = "altitude_m has to be a number from 0 to 9000"
+
+test "a mark for a missing altitude doesn't change which camp is the summit" with scenarios {
+  options = "{limits} --chars 70 --messages 1"
+  with_tool(() => {
+    expect run_command(options, input: three_camps.replace("8849", "-9999"))
+      == refusal(1, "line 2: {bad_altitude}")
+    expect run_command(options, input: three_camps.replace("5364", "9999"))
+      == refusal(1, "line 4: {bad_altitude}")
+  })
+}
+
+test "an altitude may be 0, 9000 or have decimals" with scenarios {
+  forecast = three_camps.replace("8849", "9000").replace("7906", "7906.5").replace("5364", "0")
+  with_tool(() => {
+    expect run_command(limits, input: forecast) == CommandResult {
+      stdout: "20May 1/1 Summit: 05-06h 38kph -29C; Col: 05-06h 30kph -24C; BC: 05-06h 10kph -8C\n",
+    }
+  })
+}
