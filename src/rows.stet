@@ -121,6 +121,12 @@ pub fn RowReader.finish(self) {
 fn RowReader.row(self) -> Row {
   claim if succeeds { @has_cells_of(result) }
 
+  // The altitude decides which camp is the summit, so it has to be one that a camp can have.
+  claim if succeeds { 0.0 <= result.altitude <= 9000.0 }
+  claim if fails BadRow.altitude {
+    not (@number_in("altitude_m") is some(meters) and 0.0 <= meters <= 9000.0)
+  }
+
   if @table.row.any(cell => hides_a_row(cell)) { fail BadRow.hidden_row }
   (date, hour) = read_hour(@cell("time")) else fail BadRow.time
   camp = @cell("camp")

@@ -53,6 +53,17 @@ test "a missing figure is refused, and never taken as calm" {
   expect read_rows(start + ",6000,5,-5,\"0") fails BadRow.not_csv(:unclosed_quote)
 }
 
+test "an altitude is read just when it's from 0 to 9000" (offset: i16) {
+  hundredths = each(0, 900_000) + each(-1, 0, 1, Int(offset), Int(offset) * 100)
+  meters = F64(hundredths) / 100.0
+  text = header + "2027-05-20T06:00,C1,{meters},5,-5,0"
+  if 0 <= hundredths <= 900_000 {
+    expect read_rows(text)[0].altitude == meters
+  } else {
+    expect read_rows(text) fails BadRow.altitude
+  }
+}
+
 test "a column in other units is refused" {
   text = header.replace("wind_kph", "wind_ms") + "2027-05-20T06:00,C1,6000,5,-5,0"
   expect read_rows(text) fails BadRow.missing_column("wind_kph")
