@@ -9,9 +9,6 @@
   default could pass an hour as safe that the team wouldn't.
 - **How unlike may "similar" weather be?** As unlike as it takes to fit `--messages`, on one side of
   every limit. So with few messages, base camp may be told the cold of a camp far above it.
-- **Should the summit be named?** Today it's each day's highest camp, and any number is an altitude.
-  So a summit at -9999, or tied with another camp, may be merged with others. The alternatives are a
-  `--summit NAME` option, or a range of altitudes, which would refuse feet.
 - **Who gets an extra message, the summit or the camps below?** Today all get finer together, and the
   summit takes what's left over. So one more message can cost the summit detail: the example at
   `--chars 140` has 19 summit periods in 9 messages, and 14 in 10. The alternative is to serve the
@@ -36,6 +33,7 @@
    and of neighboring camps for the whole day, does better.
 9. Wherever a forecast is cut off, no message gives a milder figure for an hour than the whole
    forecast had.
+10. A row whose altitude is outside 0 to 9000 never reaches a message.
 
 ## Other rules
 - Wind is rounded up to a whole km/h, temperature down to a whole degree, and snow up to 0.1 cm, from
@@ -56,7 +54,8 @@
 - A day ends at the first good row with a later date, or at the end of the input. So a forecast that's
   cut between rows, or sorted by camp, can print an incomplete day. Days that were printed before an
   error stay printed, so check the exit code before sending.
-- Each day has its own camps and its own summit. Camps at the same altitude are in order of name.
+- Each day has its own camps and its own summit. Camps at the same altitude are in order of name, so
+  of two that tie for highest, the first by name is the summit.
 - Even with room to spare, the summit's hours merge within 3 km/h, 1 degree and 0.3 cm, and other
   camps' within three times that, if the merged period fits in a message.
 - Camps merge only with their neighbors in altitude, and only for a whole day. They need forecasts

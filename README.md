@@ -28,8 +28,9 @@ The forecast is CSV, from a file or standard input, with a row for each hour at 
     time,camp,altitude_m,wind_kph,temp_c,snow_cm
     2027-05-20T06:00,Summit,8849,38.2,-29.5,0
 
-Times are whole hours on the team's own clock. Days have to be in order, and a day's rows may be in
-any order. Each day is printed as soon as the next begins, so memory doesn't grow with the days.
+Times are whole hours on the team's own clock. Altitudes are in meters, from 0 to 9000, which keeps
+out marks such as -9999 and most altitudes in feet. Days have to be in order, and a day's rows may be
+in any order. Each day is printed as soon as the next begins, so memory doesn't grow with the days.
 
 The last row has to end with a newline, LF or CR LF, since a download that broke off could turn a
 wind of 120 into 12. Without one it's a bad row, even if it looks whole, so a file from some editors
@@ -59,6 +60,7 @@ at the bytes that are written to standard output. They're about runs that end wi
 From a row to a day:
 - Each figure is taken from its own column, and rounded to the next step toward worse weather. That
   never moves it across a limit, and the rounding refuses no figure that's in range.
+- A row whose altitude is outside 0 to 9000 is bad, and no altitude in that range is refused.
 - In a run that succeeds, every line goes to the CSV reader as it was read, every row that it finds
   is gathered, and each day is printed once. No row is made up.
 - A day has each of its rows at that row's camp and hour, and nothing else. The highest camp is

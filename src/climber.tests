@@ -95,12 +95,14 @@ fn random_camps(edit rng: random.Rng, limits: Figures, count: Int, hour_count: I
   camps
 }
 
-// Two camps may be at the same altitude if their names are in order.
+// Two camps may be at the same altitude if their names are in order. The lowest may be at 0.
 fn csv_lines(date: Str, camps: [Camp], edit rng: random.Rng) -> List<Text> {
-  var lines = List<Text>(), altitude = pick(edit rng, [884_886, 100_000, 100])
+  top = pick(edit rng, [900_000, 884_886, 100_000, 100])
+  var lines = List<Text>(), altitude = top
   for at, camp in camps {
     if at > 0 {
-      altitude -= pick(edit rng, [if camps[at - 1].name < camp.name { 0 } else { 1 }, 70_000])
+      least = if camps[at - 1].name < camp.name { 0 } else { 1 }
+      altitude -= pick(edit rng, [least, top / (camps.size - 1)])
     }
 
     for hour, forecast in camp.hours {

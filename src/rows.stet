@@ -10,7 +10,7 @@ const name_characters =
 
 const columns: List<Text> = ["time", "camp", "altitude_m", "wind_kph", "temp_c", "snow_cm"]
 
-pub type Altitude = F64 where it.is_finite()  // in meters
+pub type Altitude = F64 where 0.0 <= it <= 9000.0  // in meters
 
 pub data Row { date: time.Date, hour: time.Hour, camp: Text, altitude: Altitude, weather: Weather }
 
@@ -34,7 +34,7 @@ pub fn BadRow.message(self) -> Text {
     :missing_column(name) => "there's no column {name}; the header needs {columns.join(",")}"
     :time => "time has to be a whole hour with no zone, such as 2027-05-20T06:00"
     :camp => "camp has to be a name of ASCII letters, digits, spaces and - . _ '"
-    :altitude => "altitude_m has to be a number"
+    :altitude => "altitude_m has to be a number from 0 to 9000"
     :wind => "wind_kph has to be a number from 0 to 999"
     :temperature => "temp_c has to be a number from -99 to 99"
     :snow => "snow_cm has to be a number from 0 to 99.9"
@@ -57,6 +57,10 @@ spec fn RowReader.has_cells_of(self, row: Row) -> Bool {
     and weather.is_wind_for(row.weather.wind, wind)
     and weather.is_temperature_for(row.weather.temperature, temperature)
     and weather.is_snowfall_for(row.weather.snow, snow)
+}
+
+spec fn RowReader.has_altitude_in_range(self) -> Bool {
+  @number_in("altitude_m") is some(meters) and 0.0 <= meters <= 9000.0
 }
 
 spec fn RowReader.number_in(self, column: Str) -> F64? {
@@ -122,10 +126,8 @@ fn RowReader.row(self) -> Row {
   claim if succeeds { @has_cells_of(result) }
 
   // The altitude decides which camp is the summit, so it has to be one that a camp can have.
-  claim if succeeds { 0.0 <= result.altitude <= 9000.0 }
-  claim if fails BadRow.altitude {
-    not (@number_in("altitude_m") is some(meters) and 0.0 <= meters <= 9000.0)
-  }
+  claim if succeeds { @has_altitude_in_range() }
+  claim if fails BadRow.altitude { not @has_altitude_in_range() }
 
   if @table.row.any(cell => hides_a_row(cell)) { fail BadRow.hidden_row }
   (date, hour) = read_hour(@cell("time")) else fail BadRow.time
