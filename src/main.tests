@@ -444,3 +444,30 @@ test "an altitude may be 0, 9000 or have decimals" with scenarios {
     }
   })
 }
+
+test "a period of all 24 hours saves a message" with scenarios {
+  var forecast: Text = header
+  for hour in 0..24 {
+    for cells in ["Summit,8849,30,-25,0", "C2,6400,10,-10,0", "C1,6065,10,-10,0"] {
+      forecast.add("2027-05-20T{hour.zero_pad(2)}:00,{cells}\n")
+    }
+  }
+
+  with_tool(() => {
+    expect run_command("{limits} --chars 61 --messages 1", input: forecast)
+      == CommandResult { stdout: "20May 1/1 Summit: 00-24h 30kph -25C; C2+C1: 00-24h 10kph -10C\n" }
+  })
+}
+
+test "a band of seven camps saves a message" with scenarios {
+  var forecast = header + "2027-05-20T06:00,Summit,8849,30,-25,0\n"
+  for camp in 1..=7 {
+    forecast.add("2027-05-20T06:00,C{camp},{5000 + 400 * camp},10,-10,0\n")
+  }
+
+  with_tool(() => {
+    expect run_command("{limits} --chars 76 --messages 1", input: forecast) == CommandResult {
+      stdout: "20May 1/1 Summit: 06-07h 30kph -25C; C7+C6+C5+C4+C3+C2+C1: 06-07h 10kph -10C\n",
+    }
+  })
+}

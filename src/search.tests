@@ -56,3 +56,52 @@ test "a total with two digits takes room from every message" {
   expect planned([camp("Top", stormy)], 39) is none
   expect planned([camp("Top", stormy)], 40)?.lines().size == 10
 }
+
+// With no character to spare, any merging that the search misses costs a second message.
+fn expect_one_message(camps: [Camp], bands: [Text]) {
+  message = "20May 1/1 " + bands.join("; ")
+  expect planned(camps, message.size) == message
+}
+
+fn names_of(camps: [Camp]) -> Text { camps.map(member => member.name).join("+") }
+
+fn period_of(start: Int, end: Int, is_calm: Bool) -> Text {
+  "{start.zero_pad(2)}-{end.zero_pad(2)}h " + if is_calm { "9kph -20C" } else { "41kph -20C !WIND" }
+}
+
+// Each camp has one calm window in a day of storm.
+test "the search finds a period with any start and end, at up to 12 camps" {
+  start = each(0..24)
+  end = each(start + 1..=24)
+  winds = List.filled_by(24, hour => if start <= hour < end { 9 } else { 41 })
+  camps = List.filled_by(each(1..=12), at => camp("C{at}", winds))
+
+  var periods = List<Text>()
+  for (from, to) in [(0, start), (start, end), (end, 24)] {
+    if from < to { periods.push(period_of(from, to, is_calm: from == start)) }
+  }
+
+  var bands: List<Text> = ["C0: {periods.join(", ")}"]
+  if camps.size > 1 { bands.push("{names_of(camps[1..])}: {periods.join(", ")}") }
+  expect_one_message(camps, bands)
+}
+
+// The camps from `first` up to `end` are calm, and those above and below them are stormy.
+test "the search finds a band of any neighbors among 12 lower camps, for up to 24 hours" {
+  count = 1 + each(1..=12)
+  first = each(1..count)
+  end = each(first + 1..=count)
+  hours = each(1..=24)
+  camps = List.filled_by(count, at => {
+    camp("C{at}", List.filled(hours, if first <= at < end { 9 } else { 41 }))
+  })
+
+  var bands = List<Text>()
+  for (from, to) in [(0, 1), (1, first), (first, end), (end, count)] {
+    if from < to {
+      bands.push("{names_of(camps[from..to])}: {period_of(0, hours, is_calm: from == first)}")
+    }
+  }
+
+  expect_one_message(camps, bands)
+}
