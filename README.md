@@ -92,8 +92,10 @@ From a day to its printed lines, with the limits and `--chars` that were given:
   Generated forecasts are cut after each byte of a row, with any column last.
 - That a day fits `--messages` whenever any of those mergings does, that it has the fewest messages
   when there's a warning, and that it's refused only if none fits `--chars`. These are compared with
-  a model that tries every merging of generated days of up to 12 rows. Full days are compared with
-  just one plain merging.
+  a model that tries every merging of generated days of up to 12 rows. Days of up to 24 hours and 12
+  camps are compared with a quicker model, which has to agree with that one on the small days. The
+  search also has to find each period of a day, and each run of up to 12 neighbors below the summit,
+  with no character to spare.
 - How much detail is kept: that the summit is followed more closely than the rest, that spare
   characters go to it, and that the tolerances are the finest when there's room. The proofs would
   allow any tolerance. A day that fits isn't promised the most detail that could fit.

@@ -30,6 +30,10 @@ const camp_names: List<Text> = [
   "C",
   "C10",
   "c1",
+  "C4",
+  "C5",
+  "ABC",
+  "Col",
   "Camp 2.5",
   "Hillary's Step",
   "00-06h",

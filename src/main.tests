@@ -105,11 +105,12 @@ test "with messages to spare, the summit is followed three times as closely" (se
 // The most camps and hours in a day that the model can try every way for.
 const small_days: List<(Int, Int)> = [(6, 1), (5, 2), (4, 3), (3, 4), (2, 5), (1, 10)]
 
-// Runs a small forecast with --chars near the least that it needs, where mistakes show.
-fn check_against_model(seed: u64) {
-  var rng = random.new(~seed)
-  (max_camps, max_hours) = small_days[rng.below(small_days.size)]
-  forecast = climber.random_forecast(seed, max_camps, max_hours)
+// Runs a forecast with --chars near the least that it needs, where mistakes show.
+fn check_against_model(
+  forecast: climber.Forecast,
+  edit rng: random.Rng,
+  fewest_for: fn(climber.Day, Int) -> Int?,
+) {
   chars = model.longest_single_hour(forecast) - 1 + rng.below([3, 8, 40, 100][rng.below(4)])
   wanted = 1 + rng.below([2, 12][rng.below(2)])
   result = run_command(
@@ -119,7 +120,7 @@ fn check_against_model(seed: u64) {
 
   var printed_days = List<climber.Day>()
   for day in forecast.days {
-    fewest = model.fewest_messages(day, forecast.limits, chars) else break
+    fewest = fewest_for(day, chars) else break
     printed_days.push(day)
     expect fewest <= day.messages_in(result.stdout).size <= max(fewest, wanted)
     expect result.stderr.contains("{day.full_date} takes {fewest} messages, not {wanted}:")
@@ -133,7 +134,30 @@ fn check_against_model(seed: u64) {
 test "a day is refused, or takes extra messages, only if no merging would do better" (seed: u64)
     with scenarios {
   with_tool(() => {
-    for offset in 0..10 { check_against_model(seed *% 10 +% u64(offset)) }
+    for offset in 0..10 {
+      own_seed = seed *% 10 +% u64(offset)
+      var rng = random.new(~own_seed)
+      (max_camps, max_hours) = small_days[rng.below(small_days.size)]
+      forecast = climber.random_forecast(own_seed, max_camps, max_hours)
+      check_against_model(forecast, edit rng, (day, chars) => {
+        fewest = model.fewest_messages(day, forecast.limits, chars)
+        expect model.fewest_by_shortest_starts(day, forecast.limits, chars) == fewest
+        fewest
+      })
+    }
+  })
+}
+
+test "no merging would do better for a full day at up to 12 camps, either" (seed: u64)
+    with scenarios {
+  var rng = random.new(~seed)
+  forecast = climber.random_forecast(seed, max_camps: 12, max_hours: 24)
+  with_tool(() => {
+    check_against_model(
+      forecast,
+      edit rng,
+      (day, chars) => model.fewest_by_shortest_starts(day, forecast.limits, chars),
+    )
   })
 }
 

@@ -1,11 +1,12 @@
-// Tries every safe way to merge a small day, writes each one out, and counts its messages. It's
-// written from the README alone, and nothing here calls the program's code.
+// Tries the safe ways to merge a day, writes each one out, and counts its messages. It's written
+// from the README alone, and nothing here calls the program's code.
 import ./climber { Camp, Day, Figures, Forecast }
 
 // A band's names, and one of its periods.
 data Entry { names: Text, period: Text }
 
-// Returns none if no way fits in messages of this size.
+// Tries every way, so the day has to be small. Returns none if no way fits in messages of this
+// size.
 pub fn fewest_messages(day: Day, limits: Figures, max_chars: Int) -> Int? {
   layouts(day.camps, 0, limits)
     .filter_map(entries => message_count(day.date, entries, max_chars))
@@ -66,23 +67,84 @@ fn marks(figures: Figures, limits: Figures) -> Text {
   text
 }
 
+// How many messages have been begun, and the last of them, which ends with a period for `names`.
+data Written { count: Int = 0, text: Text = "", names: Text = "" }
+
+// Returns none if the entry doesn't fit even in a message of its own.
+fn Written.and_then(self, entry: Entry, date: Str, total: Int, max_chars: Int) -> Written? {
+  more = if entry.names == @names { ", {entry.period}" } else { "; {entry.names}: {entry.period}" }
+  if @count > 0 and @text.size + more.size <= max_chars {
+    return Written { count: @count, text: @text + more, names: entry.names }
+  }
+
+  text = "{date} {@count + 1}/{total} {entry.names}: {entry.period}"
+  if text.size > max_chars { return none }
+  Written { count: @count + 1, text, names: entry.names }
+}
+
 fn message_count(date: Str, entries: [Entry], max_chars: Int) -> Int? {
   for total in [9, 99, 999] {
-    var count = 0, text = ""
-    for at, entry in entries {
-      is_same_band = at > 0 and entries[at - 1].names == entry.names
-      text += if is_same_band { ", {entry.period}" } else { "; {entry.names}: {entry.period}" }
-      if count == 0 or text.size > max_chars {
-        count += 1
-        text = "{date} {count}/{total} {entry.names}: {entry.period}"
-        if text.size > max_chars { return none }
+    var written = Written {}
+    for entry in entries {
+      written = try written.and_then(entry, date, total, max_chars)
+    }
+
+    if written.count <= total { return written.count }
+  }
+
+  panic("this day is too large for the model")
+}
+
+// The same answer as `fewest_messages`, for a day that's too large to list its layouts. It tries
+// every band and every period, but of the ways to get to a camp and an hour, it keeps the shortest.
+pub fn fewest_by_shortest_starts(day: Day, limits: Figures, max_chars: Int) -> Int? {
+  for total in [9, 99, 999] {
+    var before_camp = Map.of_pairs([(0, Written {})])
+    for first in 0..day.camps.size {
+      above = copy before_camp.get(first) else continue
+      for end in first + 1..=(if first == 0 { 1 } else { day.camps.size }) {
+        band = day.camps[first..end]
+        written = shortest_band(above, band, limits, day.date, total, max_chars) else continue
+        keep_shorter(edit before_camp, end, written)
       }
     }
 
+    count = (try before_camp.get(day.camps.size)).count
     if count <= total { return count }
   }
 
   panic("this day is too large for the model")
+}
+
+fn shortest_band(
+  above: Written,
+  band: [Camp],
+  limits: Figures,
+  date: Str,
+  total: Int,
+  max_chars: Int,
+) -> Written? {
+  var before_hour = Map.of_pairs([(0, above)])
+  for start in 0..24 {
+    earlier = copy before_hour.get(start) else continue
+    if band.all(camp => camp.hours[start] is none) { before_hour[start + 1] = earlier }
+    for end in start + 1..=24 {
+      entry = merged_entry(band, start, end, limits) else break
+      written = earlier.and_then(entry, date, total, max_chars) else continue
+      keep_shorter(edit before_hour, end, written)
+    }
+  }
+
+  before_hour.get(24)
+}
+
+fn keep_shorter(edit shortest: Map<Int, Written>, at: Int, written: Written) {
+  if shortest.get(at) is some(known)
+      and (known.count, known.text.size) <= (written.count, written.text.size) {
+    return
+  }
+
+  shortest[at] = written
 }
 
 // One of the ways, for a day that's too large to try them all: each camp by itself, with a new
