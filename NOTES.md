@@ -1,23 +1,7 @@
 # Notes
 
 ## Open questions
-- **What happens when a day's dangerous spells don't fit in "a few" messages?** Safety wins: the day
-  gets more messages than were asked for, and the adviser is warned.
-- **Which clock do the hours use?** The brief names none, and a message has no room to. So the input
-  has to be in the team's own time, in whole hours, and a time with a zone is refused.
-- **What are the team's limits?** The brief gives none. They have to be given on each run, since a
-  default could pass an hour as safe that the team wouldn't.
-- **How unlike may "similar" weather be?** As unlike as it takes to fit `--messages`, on one side of
-  every limit. So with few messages, base camp may be told the cold of a camp far above it.
-- **Who gets an extra message, the summit or the camps below?** Today all get finer together, and the
-  summit takes what's left over. So one more message can cost the summit detail: the example at
-  `--chars 140` has 19 summit periods in 9 messages, and 14 in 10. The alternative is to serve the
-  summit in full first, and leave the other camps coarser.
-- **May camps merge past a camp between them, or for part of a day?** Today they don't, so a camp's
-  day is all under one name. Allowing it would save a message on some days that get the warning.
-- **Do digits past the 15th or so count?** Today they don't, so 40.00000000000000001 is inside a limit
-  of 40. Reading them exactly would put 0.10000000000000001, which is how some programs print 0.1,
-  beyond a limit of 0.1.
+None.
 
 ## Rules that must always hold
 1. No message is longer than the device allows.
@@ -38,12 +22,15 @@
 ## Other rules
 - Wind is rounded up to a whole km/h, temperature down to a whole degree, and snow up to 0.1 cm, from
   the first 15 or so digits. Limits are in the same steps, so rounding never crosses one.
+- Later digits don't count in any figure. So 40.00000000000000001 is inside a limit of 40, and
+  9000.00000000000000001 is an altitude of 9000.
 - Wind has to be from 0 to 999, temperature from -99 to 99 and snow from 0 to 99.9, which keeps out
   kelvins and marks such as -9999. A blank figure is refused, so leave out the row of an unknown hour.
 - A camp's name has only ASCII letters, digits, spaces and `- . _ '`, since a device may count other
   characters as several. It's matched exactly, and never shortened.
 - Columns may be in any order, and others are ignored, but no two may have the same name. A row has
-  to be UTF-8, and at most 1 MiB. A time may have a space for its `T`.
+  to be UTF-8, and at most 1 MiB.
+- A time may have a space for its `T`, and one with a zone is refused.
 - A quoted cell may span lines, unless it has five or more commas with a time between them. That's
   taken for rows that were hidden by stray quotes, and refused.
 - An error names the line where its row begins.
@@ -58,6 +45,10 @@
   of two that tie for highest, the first by name is the summit.
 - Even with room to spare, the summit's hours merge within 3 km/h, 1 degree and 0.3 cm, and other
   camps' within three times that, if the merged period fits in a message.
+- Weather on one side of every limit merges, however unlike it is, if that's what it takes to fit
+  `--messages`. So with few messages, base camp may be told the cold of a camp far above it.
+- With more messages, all camps get finer together, and the summit takes what's left over. So one more
+  can cost the summit detail: the example at `--chars 140` has 19 summit periods in 9, and 14 in 10.
 - Camps merge only with their neighbors in altitude, and only for a whole day. They need forecasts
   for the same hours, and to be on the same side of each limit. Their names have to leave room for
   any period, unless the day only fits, or takes fewer messages, without that.
