@@ -60,7 +60,7 @@ at the bytes that are written to standard output. They're about runs that end wi
 From a row to a day:
 - Each figure is taken from its own column, and rounded to the next step toward worse weather. That
   never moves it across a limit, and the rounding refuses no figure that's in range.
-- A row whose altitude is outside 0 to 9000 is bad, and no altitude in that range is refused.
+- A row whose altitude is outside 0 to 9000 is bad, and one inside is never called out of range.
 - In a run that succeeds, every line goes to the CSV reader as it was read, every row that it finds
   is gathered, and each day is printed once. No row is made up.
 - A day has each of its rows at that row's camp and hour, and nothing else. The highest camp is
