@@ -4,20 +4,26 @@
 None.
 
 ## Rules that must always hold
+Rules 2, 4, 6 and 8 are about a day's own messages, and 11 and 12 about its push messages.
+
 1. No message is longer than the device allows.
 2. Every forecast hour is reported exactly once for each camp, and no other hour is.
 3. It's never windier, colder or snowier in the forecast than a message says.
 4. An hour beyond one of our limits never shares a period with an hour inside that limit, so no
    dangerous spell and no calm window is lost.
 5. Any one message makes sense if the others are lost: it has its date, its number out of how many,
-   its camps, its hours and its units.
+   its camps, its hours and its units. A push message also has `PUSH`, the whole route and `leave`.
 6. The summit is never merged with another camp, and its weather is followed more closely.
-7. Only one day is held at a time, and nothing is printed for the day being held when a row is bad.
+7. Only one day's rows are held at a time. When a row is bad, nothing is printed for the day being
+   held, and nor are the push messages of the day before it.
 8. A day is refused, or takes more messages than were asked for, only if no safe merging of hours,
    and of neighboring camps for the whole day, does better.
 9. Wherever a forecast is cut off, no message gives a milder figure for an hour than the whole
    forecast had.
 10. A row whose altitude is outside 0 to 9000 never reaches a message.
+11. A start is `GO` just when every hour of its push has a forecast, at the camp where we'll be,
+    inside all our limits. Each start gets exactly one verdict.
+12. No push meets worse wind, cold or snow than its `GO` says, wherever the forecast is cut off.
 
 ## Other rules
 - Wind is rounded up to a whole km/h, temperature down to a whole degree, and snow up to 0.1 cm, from
@@ -57,3 +63,11 @@ None.
 - If `--chars` is too small for a merged period, its hours are sent apart. If a day is refused, the
   error quotes a single hour that doesn't fit.
 - Periods end at midnight, so a spell that runs past it appears in both days.
+- A leg's hours are digits alone, so `03` is 3, and `+3`, `3.0` and `3h` are refused. Only spaces are
+  ignored in a route, and not tabs. Two legs in a row at one camp stay two legs in a message.
+- `--push` takes the next argument even if it begins with a dash, since a camp's name may.
+- Push messages wait for the forecast's next day even if that isn't the next calendar day, or the
+  push is too short to reach it.
+- A day's push messages are printed before the next day's own are tried. So if they can't fit, the
+  next day isn't printed, and if the next day can't fit, they've still been printed.
+- The warning about a route's camp that has no rows comes when that day's own messages are printed.
