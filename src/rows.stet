@@ -8,6 +8,10 @@ import ./weather { Weather }
 const name_characters =
   ascii_set_where(c => c is 'a'..='z' | 'A'..='Z' | '0'..='9' | ' ' | '-' | '.' | '_' | '\'')
 
+pub fn is_camp_name(name: Str) -> Bool {
+  not name.is_empty() and name.bytes.all(c => name_characters.has(c))
+}
+
 const columns: List<Text> = ["time", "camp", "altitude_m", "wind_kph", "temp_c", "snow_cm"]
 
 pub type Altitude = F64 where 0.0 <= it <= 9000.0  // in meters
@@ -132,7 +136,7 @@ fn RowReader.row(self) -> Row {
   if @table.row.any(cell => hides_a_row(cell)) { fail BadRow.hidden_row }
   (date, hour) = read_hour(@cell("time")) else fail BadRow.time
   camp = @cell("camp")
-  if camp.is_empty() or not camp.bytes.all(c => name_characters.has(c)) { fail BadRow.camp }
+  if not is_camp_name(camp) { fail BadRow.camp }
   meters = @cell("altitude_m").to_float() else fail BadRow.altitude
   altitude = Altitude.of(meters) else fail BadRow.altitude
   wind = weather.read_wind(@cell("wind_kph")) else fail BadRow.wind
