@@ -13,6 +13,23 @@ pub spec fn Camp.forecast_hours(self) -> Int { @hours.count(hour => hour is not 
 // The camps are in order from the highest down, so the first is the summit.
 pub data Day { date: time.Date, camps: List<Camp> }
 
+// Returns none if that hour has no forecast, or the day has no such camp.
+pub fn Day.weather_at(self, name: Str, hour: time.Hour) -> Weather? {
+  (try @camps.first_where(camp => camp.name == name)).hours[hour]
+}
+
+// Looking up a camp's hour finds the row for it, and finds nothing if there was none.
+pub proof fn weather_is_its_rows(day: Day, rows: [Row], name: Str, hour: time.Hour) {
+  require day.is_made_of(rows)
+  claim every row in rows {
+    if row.camp == name and row.hour == hour { day.weather_at(name, hour) == row.weather }
+  }
+
+  claim if day.weather_at(name, hour) is not none {
+    any row in rows { row.camp == name and row.hour == hour }
+  }
+}
+
 // The day has each of the rows at its own camp and hour, and nothing else.
 pub spec fn Day.is_made_of(self, rows: [Row]) -> Bool {
   (every row in rows {

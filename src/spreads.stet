@@ -1,5 +1,5 @@
 // Decides what weather is alike enough to merge, whether it's from other hours or other camps.
-import ./weather { Limits, Weather }
+import ./weather { Limits, Weather, worst_of }
 
 // How far apart merged figures may be, in km/h of wind. A tenth of a centimeter of snow counts as
 // 1 km/h, and a degree as `degree_weight`.
@@ -22,11 +22,7 @@ pub fn Spread.join(self, other: Spread) -> Spread {
       temperature: max(@mildest.temperature, other.mildest.temperature),
       snow: min(@mildest.snow, other.mildest.snow),
     },
-    worst: Weather {
-      wind: max(@worst.wind, other.worst.wind),
-      temperature: min(@worst.temperature, other.worst.temperature),
-      snow: max(@worst.snow, other.worst.snow),
-    },
+    worst: worst_of(@worst, other.worst),
   }
 }
 

@@ -13,6 +13,15 @@ pub type Snowfall = Centimeters where 0 <= it <= 99.9  // in an hour
 
 pub data Weather { wind: Wind, temperature: Temperature, snow: Snowfall }
 
+// Takes the worse of each figure.
+pub fn worst_of(one: Weather, other: Weather) -> Weather {
+  Weather {
+    wind: max(one.wind, other.wind),
+    temperature: min(one.temperature, other.temperature),
+    snow: max(one.snow, other.snow),
+  }
+}
+
 // The worst weather that the team accepts. A figure that equals its limit is inside it.
 pub data Limits { max_wind: Wind, min_temperature: Temperature, max_snow: Snowfall }
 
