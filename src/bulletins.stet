@@ -46,7 +46,7 @@ fn detail_at(summit: Step) -> Detail { Detail { summit, below: summit * below_fa
 pub spec fn Bulletin.is_sound(self, day: Day, settings: Settings) -> Bool {
   condenses(@bands, day.camps, settings.limits, @detail)
     and are_worded(@entries, reports_in(@bands), day.camps, settings.limits)
-    and carries(@messages, day.date, @entries, settings.max_chars, @messages.size)
+    and carries(@messages, day.date, @entries, settings.max_chars, @messages.size, :own)
 }
 
 // Rules 2 to 4, from where a climber stands: at one camp, in one hour.
@@ -77,7 +77,7 @@ pub proof fn each_hour_is_told_once(
 // Each hour at each camp would fit in a message of its own, even as the last of them.
 pub spec fn fits_hour_by_hour(day: Day, settings: Settings) -> Bool {
   count = day.camps.sum(camp => camp.forecast_hours())
-  room = settings.max_chars - wording.heading_words(day.date, count, count).size
+  room = settings.max_chars - wording.heading_words(day.date, count, count, :own).size
   every camp in day.camps {
     every hour in camp.hours {
       if hour is some(actual) {

@@ -33,3 +33,10 @@ test "a total with two digits takes room from every message" {
   expect messages.size == 19
   expect messages[0].text == "20May 1/19 A: xx" and messages[18].text == "20May 19/19 A: xx"
 }
+
+test "each push message says that it's one, and repeats its route and the word leave" {
+  whole = "20May PUSH 1/1 Top: leave early, late"
+  expect pack(date, entries[..2], whole.size, :push).map(message => message.text) == [whole]
+  expect pack(date, entries[..2], whole.size - 1, :push).map(message => message.text)
+    == ["20May PUSH 1/2 Top: leave early", "20May PUSH 2/2 Top: leave late"]
+}

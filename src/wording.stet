@@ -15,10 +15,26 @@ pub const after_camps = ": "
 pub const between_periods = ", "
 pub const between_bands = "; "
 
+// A day's own messages and its push messages are numbered apart.
+pub table Series | title: Str | before_periods: Str {
+  own            | ""         | after_camps
+  push           | "PUSH "    | ": leave "
+}
+
 // These are the README's "Reading a message", for the claims to hold the code to.
-pub spec fn heading_words(date: time.Date, number: Int, total: Int) -> [u8] {
+pub spec fn heading_words(date: time.Date, number: Int, total: Int, series: Series) -> [u8] {
   month = "JanFebMarAprMayJunJulAugSepOctNovDec".bytes[date.month * 3 - 3..date.month * 3]
-  decimal(date.day) + month + " " + signed_decimal(number) + "/" + signed_decimal(total) + " "
+  decimal(date.day)
+    + month
+    + (if series is :push { " PUSH " } else { " " })
+    + signed_decimal(number)
+    + "/"
+    + signed_decimal(total)
+    + " "
+}
+
+pub spec fn before_periods_words(series: Series) -> [u8] {
+  if series is :push { ": leave " } else { ": " }
 }
 
 pub spec fn names_words(camps: [Camp]) -> [u8] {
@@ -54,10 +70,10 @@ pub spec fn snow_words(tenths: Size) -> [u8] {
   " " + decimal(tenths / 10) + "." + decimal(tenths % 10) + "cm/h"
 }
 
-pub fn heading(date: time.Date, number: Int, total: Int) -> Text {
-  claim result == heading_words(date, number, total)
+pub fn heading(date: time.Date, number: Int, total: Int, series: Series = :own) -> Text {
+  claim result == heading_words(date, number, total, series)
 
-  "{date.day}{time.month_names[date.month - 1].first_bytes(3)} {number}/{total} "
+  "{date.day}{time.month_names[date.month - 1].first_bytes(3)} {series.title}{number}/{total} "
 }
 
 pub fn camp_names(camps: [Camp]) -> Text {

@@ -56,9 +56,9 @@ proof fn period_splits(period: Period, limits: Limits) {
 }
 
 // No heading of a day is longer than its last.
-pub proof fn heading_grows(date: time.Date, number: Int, total: Int, most: Int) {
+pub proof fn heading_grows(date: time.Date, number: Int, total: Int, most: Int, series: Series) {
   claim if 0 <= number <= most and 0 <= total <= most {
-    heading_words(date, number, total).size <= heading_words(date, most, most).size
+    heading_words(date, number, total, series).size <= heading_words(date, most, most, series).size
   }
 
   digits_grow(number, most)
