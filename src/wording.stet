@@ -1,13 +1,17 @@
 // The words of a message, as in
 //
 //     20May 1/3 Summit: 00-06h 35kph -28C, 06-24h 65kph -29C !WIND; C2+C1: 00-24h 9kph -12C 1cm/h
+//     20May PUSH 1/1 Col 3h>Summit 9h: leave 00:00-18:00 NO !WIND, 19:00-23:00 GO 38kph -29C
 //
 // Every character is ASCII and in the basic SMS alphabet, so a size in bytes is what the device
 // counts.
 import time
 import ./days { Camp }
 import ./periods { Period }
-import ./weather { Limits, Weather }
+import ./push_periods { PushPeriod }
+import ./routes { Leg }
+import ./verdicts { Verdict }
+import ./weather { Hazards, Limits, Weather }
 
 part proofs/wording
 
@@ -51,7 +55,7 @@ pub spec fn period_words(period: Period, limits: Limits) -> [u8] {
     + weather_words(period.worst, limits)
 }
 
-pub spec fn weather_words(shown: Weather, limits: Limits) -> [u8] {
+pub spec fn figures_words(shown: Weather) -> [u8] {
   " "
     + decimal(shown.wind)
     + "kph"
@@ -59,6 +63,10 @@ pub spec fn weather_words(shown: Weather, limits: Limits) -> [u8] {
     + signed_decimal(shown.temperature)
     + "C"
     + snow_words(shown.snow.units)
+}
+
+pub spec fn weather_words(shown: Weather, limits: Limits) -> [u8] {
+  figures_words(shown)
     + (if shown.wind > limits.max_wind { " !WIND" } else { "" })
     + (if shown.temperature < limits.min_temperature { " !COLD" } else { "" })
     + (if shown.snow > limits.max_snow { " !SNOW" } else { "" })
@@ -68,6 +76,30 @@ pub spec fn snow_words(tenths: Size) -> [u8] {
   if tenths == 0 { return [] }
   if tenths % 10 == 0 { return " " + decimal(tenths / 10) + "cm/h" }
   " " + decimal(tenths / 10) + "." + decimal(tenths % 10) + "cm/h"
+}
+
+pub spec fn route_words(legs: [Leg]) -> [u8] {
+  last = legs.last() else return []
+  leg = last.camp + " " + decimal(last.hours) + "h"
+  if legs.size == 1 { leg } else { route_words(legs[..legs.size - 1]) + ">" + leg }
+}
+
+pub spec fn push_period_words(period: PushPeriod) -> [u8] {
+  zero_padded(period.first, 2)
+    + ":00"
+    + (if period.first == period.last { [] } else { "-" + zero_padded(period.last, 2) + ":00" })
+    + verdict_words(period.verdict)
+}
+
+pub spec fn verdict_words(verdict: Verdict) -> [u8] {
+  match verdict {
+    :no(marks) => " NO"
+      + (if marks.wind { " !WIND" } else { "" })
+      + (if marks.cold { " !COLD" } else { "" })
+      + (if marks.snow { " !SNOW" } else { "" })
+    :unknown => " UNKNOWN"
+    :go(worst) => " GO" + figures_words(worst)
+  }
 }
 
 pub fn heading(date: time.Date, number: Int, total: Int, series: Series = :own) -> Text {
@@ -85,20 +117,61 @@ pub fn camp_names(camps: [Camp]) -> Text {
 pub fn period_text(period: Period, limits: Limits) -> Text {
   claim result == period_words(period, limits)
 
-  worst = period.worst
-  hazards = limits.hazards(worst)
-  var text =
-    "{period.start.zero_pad(2)}-{period.end.zero_pad(2)}h {worst.wind}kph {worst.temperature}C"
+  var text = "{period.start.zero_pad(2)}-{period.end.zero_pad(2)}h"
+  add_figures(edit text, period.worst)
+  add_marks(edit text, limits.hazards(period.worst))
+  text
+}
+
+pub fn route_text(legs: [Leg]) -> Text {
+  claim result == route_words(legs)
+
+  var text = ""
+  for at, leg in legs {
+    invariant text == route_words(legs[..at])
+
+    if at > 0 { text.add(">") }
+    text.add("{leg.camp} {leg.hours}h")
+  }
+
+  text
+}
+
+pub fn push_period_text(period: PushPeriod) -> Text {
+  claim result == push_period_words(period)
+
+  var text = "{period.first.zero_pad(2)}:00"
+  if period.last > period.first { text.add("-{period.last.zero_pad(2)}:00") }
+  match period.verdict {
+    :no(marks) => {
+      text.add(" NO")
+      add_marks(edit text, marks)
+    }
+    :unknown => text.add(" UNKNOWN")
+    :go(worst) => {
+      text.add(" GO")
+      add_figures(edit text, worst)
+    }
+  }
+
+  text
+}
+
+fn add_figures(edit text: Text, worst: Weather) {
+  claim text == old text + figures_words(worst)
+
+  text.add(" {worst.wind}kph {worst.temperature}C")
   if worst.snow > 0 {
     text.add(" {worst.snow.units / 10}")
     if worst.snow.units % 10 > 0 { text.add(".{worst.snow.units % 10}") }
     text.add("cm/h")
   }
+}
 
+fn add_marks(edit text: Text, hazards: Hazards) {
   if hazards.wind { text.add(" !WIND") }
   if hazards.cold { text.add(" !COLD") }
   if hazards.snow { text.add(" !SNOW") }
-  text
 }
 
 // The size of `period_text`, without making it.

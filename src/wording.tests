@@ -27,3 +27,21 @@ test "names that fill their room leave enough for any period" (period: Period, a
   names = "x".repeat(name_room(date, 96, 160))
   expect "20May 96/96 {names}: {period_text(period, any_limits)}".size <= 160
 }
+
+test "a route has each leg's camp and hours" {
+  legs = [Leg { camp: "S Col", hours: 3 }, Leg { camp: "Summit", hours: 12 }]
+  expect route_text(legs[..1]) == "S Col 3h"
+  expect route_text(legs) == "S Col 3h>Summit 12h"
+}
+
+test "a push's period has its first and last start, and its verdict" {
+  expect push_period_text(PushPeriod { first: 0, last: 23, verdict: :unknown })
+    == "00:00-23:00 UNKNOWN"
+
+  no = Verdict.no(Hazards { wind: true, cold: false, snow: true })
+  expect push_period_text(PushPeriod { first: 9, last: 9, verdict: no }) == "09:00 NO !WIND !SNOW"
+
+  go = Verdict.go(Weather { wind: 38, temperature: -29, snow: 0.5 })
+  expect push_period_text(PushPeriod { first: 19, last: 21, verdict: go })
+    == "19:00-21:00 GO 38kph -29C 0.5cm/h"
+}
