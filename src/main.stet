@@ -1,16 +1,20 @@
 // Reads an hourly forecast, and prints each day's messages, one to a line, as soon as that day is
-// complete.
+// complete. A day's push messages follow once the next day is complete too.
 import cli
 import io
 import system
 import ./bulletins { Settings }
 import ./days { Conflict, Day, DayGatherer }
+import ./departures { Departures }
 import ./messages { Message, TooLong }
+import ./push_bulletins
+import ./routes { Route }
 import ./rows { BadRow, RowReader }
 import ./weather { Limits, Snowfall, Temperature, Wind }
 
-// Apart from --help, only `print_day` prints, so its claims cover all of the output.
-claim never uses Stdout except [print_day, cli.read, cli.report]
+// Apart from --help, only `print_day` and `print_pushes` print, so their claims cover all of the
+// output.
+claim never uses Stdout except [print_day, print_pushes, cli.read, cli.report]
 
 // This only stops a line from filling memory. The CSV reader refuses a row of half this size.
 const max_line_bytes = 2 << 20
@@ -26,13 +30,15 @@ data Options {
   max_snow: Snowfall,     // the most snow in an hour that the team accepts
   chars: Count = 160,     // the most characters in a message
   messages: Count = 3,    // how many messages a day should fit in
+  push: cli.AnyText?,     // say when to leave on this route, as in Col:3,Summit:9,Col:4
 }
 
 Options is cli.Cli {
   file as "FILE",
   max_wind as "--max-wind KPH",
   min_temp as "--min-temp CELSIUS",
-  max_snow as "--max-snow CM"
+  max_snow as "--max-snow CM",
+  push as "--push ROUTE"
 }
 
 table Fault | exit_code: u8 {
@@ -48,6 +54,14 @@ fn Options.settings(self) -> Settings {
     limits: Limits { max_wind: @max_wind, min_temperature: @min_temp, max_snow: @max_snow },
     max_chars: @chars,
     wanted_messages: @messages,
+  }
+}
+
+fn Options.route(self) -> Route? {
+  given = try @push
+  routes.read(given.text()) else fail Failure {
+    fault: :setup,
+    message: "--push has to be camps' names with whole hours, as in Col:3,Summit:9,Col:4: at least 1 for each, and at most 24 in all",
   }
 }
 
@@ -134,7 +148,8 @@ fn run(options: Options) {
   }
 
   settings = options.settings()
-  var reader = RowReader.new(), gatherer = DayGatherer.new()
+  route = options.route()
+  var reader = RowReader.new(), gatherer = DayGatherer.new(), waiting: Departures? = none
   {
     var input = io.reader_or_stdin(options.file?.path())
     loop {
@@ -142,7 +157,7 @@ fn run(options: Options) {
       line = input.read_line(max_line_bytes) else break
       has_newline = had_newline(line, input.position() - start)
       if reader.add_line(line, has_newline) is some(row) and gatherer.add(row) is some(day) {
-        print_day(day, settings)
+        finish_day(day, edit waiting, route, settings)
       }
     }
 
@@ -168,7 +183,16 @@ fn run(options: Options) {
 
   last_day = gatherer.finish()
     else fail Failure { fault: :forecast, message: "the forecast has no rows" }
-  print_day(last_day, settings)
+  finish_day(last_day, edit waiting, route, settings)
+  if waiting is some(departures) { print_pushes(departures, none, settings) }
+}
+
+// Prints the push messages that were waiting for this day, and then the day's own. Its starts are
+// left waiting in their turn.
+fn finish_day(day: Day, edit waiting: Departures?, route: Route?, settings: Settings) {
+  if waiting is some(departures) { print_pushes(departures, day, settings) }
+  print_day(day, settings)
+  if route is some(planned) { waiting = Departures.new(planned, day) }
 }
 
 spec fn as_lines(messages: [Message]) -> [u8] { messages.flat_map(message => message.text + "\n") }
@@ -218,6 +242,38 @@ fn print_day(day: Day, settings: Settings) {
     io.print_error(
       "peakcast: {day.date} takes {bulletin.messages.size} messages, not {settings.wanted_messages}: nothing more can be merged safely to make them fewer"
     )
+  }
+}
+
+// `next` is the forecast's next day, or none if the forecast has ended.
+fn print_pushes(departures: Departures, next: read Day?, settings: Settings) {
+  claim if succeeds {
+    any push_bulletins.compose(_, _, _) returned bulletin {
+      bulletin.is_sound(departures.route, departures.day, next, settings)
+        and io.printed() == as_lines(bulletin.messages)
+    }
+  }
+
+  // Even if this fails, it has tried to print the whole bulletin or nothing.
+  claim io.write_stdout.calls.size <= 1
+  claim before io.write_stdout(bytes) {
+    last push_bulletins.compose(_, _, _) returned bulletin
+      and bulletin.is_sound(departures.route, departures.day, next, settings)
+      and bytes == as_lines(bulletin.messages)
+  }
+
+  bulletin = push_bulletins.compose(departures, next, settings) catch TooLong { entry } {
+    fail Failure {
+      fault: :setup,
+      message: "{departures.date}: \"{entry.camps}: leave {entry.period}\" and its heading don't fit in --chars {settings.max_chars}",
+    }
+  }
+
+  io.write_stdout(join_lines(bulletin.messages)) catch e {
+    fail Failure {
+      fault: :output,
+      message: "the push messages for {departures.date} weren't all written: {e}",
+    }
   }
 }
 

@@ -495,3 +495,183 @@ test "a band of seven camps saves a message" with scenarios {
     }
   })
 }
+
+test "a push is followed from camp to camp, and across midnight" with scenarios {
+  forecast = header + """
+    2027-05-20T21:00,Col,7906,45,-24,0
+    2027-05-20T22:00,Col,7906,30,-24,0
+    2027-05-20T23:00,Col,7906,28,-25,0
+    2027-05-20T22:00,Summit,8849,70,-29,0
+    2027-05-20T23:00,Summit,8849,37.2,-28.5,0
+    2027-05-21T00:00,Col,7906,60,-25,0
+    2027-05-21T01:00,Col,7906,25,-25,0
+    2027-05-21T02:00,Col,7906,26,-25,0.5
+    2027-05-21T03:00,Col,7906,26,-25,0
+    2027-05-21T00:00,Summit,8849,35,-29,0
+    2027-05-21T01:00,Summit,8849,33,-28,0
+    2027-05-21T02:00,Summit,8849,30,-31,0
+
+    """
+  printed = """
+    20May 1/1 Summit: 22-23h 70kph -29C !WIND, 23-24h 38kph -29C; Col: 21-22h 45kph -24C !WIND, 22-24h 30kph -25C
+    20May PUSH 1/1 Col 1h>Summit 2h>Col 1h: leave 00:00-17:00 UNKNOWN, 18:00 NO !WIND, 19:00 UNKNOWN, 20:00-21:00 NO !WIND, 22:00-23:00 GO 38kph -29C 0.5cm/h
+    21May 1/1 Summit: 00-02h 35kph -29C, 02-03h 30kph -31C !COLD; Col: 00-01h 60kph -25C !WIND, 01-04h 26kph -25C 0.5cm/h
+    21May PUSH 1/1 Col 1h>Summit 2h>Col 1h: leave 00:00 NO !WIND !COLD, 01:00 NO !COLD, 02:00-23:00 UNKNOWN
+
+    """
+  with_tool(() => {
+    expect run_command("{limits} --push Col:1,Summit:2,Col:1", input: forecast)
+      == CommandResult { stdout: printed }
+  })
+}
+
+test "a push doesn't reach over a day that's missing" with scenarios {
+  forecast = header + """
+    2027-05-20T21:00,Summit,8849,20,-20,0
+    2027-05-20T22:00,Summit,8849,22,-21,0
+    2027-05-20T23:00,Summit,8849,21,-20,0
+    2027-05-22T00:00,Summit,8849,20,-20,0
+    2027-05-22T01:00,Summit,8849,41,-31,2.1
+
+    """
+  printed = """
+    20May 1/1 Summit: 21-24h 22kph -21C
+    20May PUSH 1/1 Summit 2h: leave 00:00-20:00 UNKNOWN, 21:00-22:00 GO 22kph -21C, 23:00 UNKNOWN
+    22May 1/1 Summit: 00-01h 20kph -20C, 01-02h 41kph -31C 2.1cm/h !WIND !COLD !SNOW
+    22May PUSH 1/1 Summit 2h: leave 00:00-01:00 NO !WIND !COLD !SNOW, 02:00-23:00 UNKNOWN
+
+    """
+  with_tool(() => {
+    expect run_command("{limits} --push Summit:2", input: forecast)
+      == CommandResult { stdout: printed }
+  })
+}
+
+test "push messages don't count toward --messages or its warning" with scenarios {
+  forecast = header + """
+    2027-05-20T05:00,Summit,8849,50,-28,0
+    2027-05-20T06:00,Summit,8849,35,-28,0
+    2027-05-20T07:00,Summit,8849,34,-28,0
+
+    """
+  printed = """
+    20May 1/1 Summit: 05-06h 50kph -28C !WIND, 06-08h 35kph -28C
+    20May PUSH 1/3 Summit 1h: leave 00:00-04:00 UNKNOWN, 05:00 NO !WIND
+    20May PUSH 2/3 Summit 1h: leave 06:00-07:00 GO 35kph -28C
+    20May PUSH 3/3 Summit 1h: leave 08:00-23:00 UNKNOWN
+
+    """
+  with_tool(() => {
+    expect run_command("{limits} --chars 67 --messages 1 --push Summit:1", input: forecast)
+      == CommandResult { stdout: printed }
+  })
+}
+
+const three_days = header + """
+  2027-05-19T23:00,Summit,8849,20,-20,0
+  2027-05-20T00:00,Summit,8849,25,-21,0
+  2027-05-20T23:00,Summit,8849,20,-20,0
+  2027-05-21T00:00,Summit,8849,20,-20,0
+
+  """
+
+// What's printed for a push of two hours, before the last of those days is complete.
+const two_days_printed = """
+  19May 1/1 Summit: 23-24h 20kph -20C
+  19May PUSH 1/1 Summit 2h: leave 00:00-22:00 UNKNOWN, 23:00 GO 25kph -21C
+  20May 1/1 Summit: 00-01h 25kph -21C, 23-24h 20kph -20C
+
+  """
+
+test "a day's own messages don't wait, and its push messages wait for the next day" with scenarios {
+  with_tool(() => {
+    process = start_command("{limits} --push Summit:2")
+    process.type_text(three_days)
+    expect becomes_true(1s, () => process.stdout() == two_days_printed)
+
+    process.close_input()
+    expect process.wait_for_exit(1s) == 0
+    expect process.stdout() == two_days_printed + """
+      20May PUSH 1/1 Summit 2h: leave 00:00-22:00 UNKNOWN, 23:00 GO 20kph -20C
+      21May 1/1 Summit: 00-01h 20kph -20C
+      21May PUSH 1/1 Summit 2h: leave 00:00-23:00 UNKNOWN
+
+      """
+  })
+}
+
+test "a bad row holds back the push messages of the day before the one being held" with scenarios {
+  (row, problem) = each(
+    ("2027-05-21T01:00,Summit,8849,,-20,0\n", "wind_kph has to be a number from 0 to 999"),
+    ("2027-05-21T00:00,Summit,8849,90,-20,0\n", "this camp already has a forecast for this hour"),
+    ("2027-05-22T00:00,Summit,8849,20,-20,0", cut_short),
+    ("\"2027\n", "a quote isn't closed"),
+  )
+  with_tool(() => {
+    expect run_command("{limits} --push Summit:2", input: three_days + row)
+      == refusal(1, "line 6: {problem}", two_days_printed)
+  })
+}
+
+test "a push's period that can't fit stops the run, with none of that day's push messages"
+    with scenarios {
+  forecast = header + """
+    2027-05-20T06:00,Summit,8849,35,-28,0
+    2027-05-20T07:00,Summit,8849,34,-28,0
+    2027-05-21T06:00,Summit,8849,35,-28,0
+
+    """
+  with_tool(() => {
+    expect run_command("{limits} --chars 56 --push Summit:1", input: forecast) == refusal(
+      2,
+      "2027-05-20: \"Summit 1h: leave 06:00-07:00 GO 35kph -28C\" and its heading don't fit in --chars 56",
+      "20May 1/1 Summit: 06-08h 35kph -28C\n",
+    )
+  })
+}
+
+test "a day that can't fit doesn't hold back the push messages of the day before" with scenarios {
+  forecast = header + "2027-05-20T06:00,A,0,9,9,0\n2027-05-21T06:00,A,0,120,-40,12.5\n"
+  with_tool(() => {
+    result = run_command("{limits} --chars 50 --push A:2", input: forecast)
+    expect result.exit_code == 2 and result.stderr.starts_with("peakcast: 2027-05-21: ")
+    expect result.stdout
+      == "20May 1/1 A: 06-07h 9kph 9C\n20May PUSH 1/1 A 2h: leave 00:00-23:00 UNKNOWN\n"
+  })
+}
+
+test "a wrong route exits with 2, names --push and sends nothing" with scenarios {
+  with_tool(() => {
+    for push in [
+      "--push Col:3,Summit:18,Col:4",
+      "--push Summit:0",
+      "--push Summit",
+      "--push=",
+      "--push",
+    ] {
+      result = run_command("{limits} forecast.csv {push}")
+      expect result.exit_code == 2 and result.stdout == "" and result.stderr.contains("--push")
+    }
+  })
+}
+
+test "a route may begin with a dash, as a camp's name may" with scenarios {
+  with_tool(() => {
+    result = run_command("{limits} --push -A:1", input: header + "2027-05-20T00:00,-A,0,9,9,0\n")
+    expect result.stdout.ends_with("PUSH 1/1 -A 1h: leave 00:00 GO 9kph 9C, 01:00-23:00 UNKNOWN\n")
+  })
+}
+
+test "lost push messages exit with 3" with scenarios {
+  with_tool(() => {
+    process = start_command("{limits} --push Summit:2")
+    process.type_text(three_days)
+    expect becomes_true(1s, () => process.stdout() == two_days_printed)
+
+    process.close_output()
+    process.close_input()
+    expect process.wait_for_exit(1m) == 3
+    expect process.stderr()
+      .starts_with("peakcast: the push messages for 2027-05-20 weren't all written")
+  })
+}
