@@ -192,7 +192,14 @@ fn run(options: Options) {
 fn finish_day(day: Day, edit waiting: Departures?, route: Route?, settings: Settings) {
   if waiting is some(departures) { print_pushes(departures, day, settings) }
   print_day(day, settings)
-  if route is some(planned) { waiting = Departures.new(planned, day) }
+  planned = route else return
+  for camp in planned.camps_missing_from(day) {
+    io.print_error(
+      "peakcast: {day.date} has no rows for \"{camp}\", which is on the route in --push"
+    )
+  }
+
+  waiting = Departures.new(planned, day)
 }
 
 spec fn as_lines(messages: [Message]) -> [u8] { messages.flat_map(message => message.text + "\n") }

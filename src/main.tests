@@ -675,3 +675,56 @@ test "lost push messages exit with 3" with scenarios {
       .starts_with("peakcast: the push messages for 2027-05-20 weren't all written")
   })
 }
+
+fn missing_camp(date: Str, camp: Str) -> Text {
+  "peakcast: {date} has no rows for \"{camp}\", which is on the route in --push\n"
+}
+
+test "a misspelled camp gets one warning, however often it's on the route" with scenarios {
+  forecast = header + """
+    2027-05-20T05:00,Summit,8849,20,-20,0
+    2027-05-20T06:00,Summit,8849,20,-20,0
+    2027-05-20T05:00,Col,7906,15,-15,0
+    2027-05-20T06:00,Col,7906,15,-15,0
+
+    """
+  with_tool(() => {
+    expect run_command("{limits} --push Col:1,Sumit:1", input: forecast) == CommandResult {
+      stdout: "20May 1/1 Summit: 05-07h 20kph -20C; Col: 05-07h 15kph -15C\n"
+        + "20May PUSH 1/1 Col 1h>Sumit 1h: leave 00:00-23:00 UNKNOWN\n",
+      stderr: missing_camp("2027-05-20", "Sumit"),
+    }
+
+    expect run_command("{limits} --push col:1,Sumit:1,col:1", input: forecast).stderr
+      == missing_camp("2027-05-20", "col") + missing_camp("2027-05-20", "Sumit")
+  })
+}
+
+test "a push of 24 hours reaches into the new year, and each day warns of its own missing camp"
+    with scenarios {
+  var forecast =
+    header + "2027-12-31T22:00,S Col,7906,20,-20,0\n2027-12-31T23:00,S Col,7906,40,-22,0\n"
+  for hour in 0..24 {
+    figures = match hour {
+      21 => "30,-30,2"
+      23 => "40.1,-25,0"
+      else => "30,-25,0"
+    }
+
+    forecast.add("2028-01-01T{hour.zero_pad(2)}:00,Summit,8849,{figures}\n")
+  }
+
+  printed = """
+    31Dec 1/1 S Col: 22-23h 20kph -20C, 23-24h 40kph -22C
+    31Dec PUSH 1/1 S Col 1h>Summit 23h: leave 00:00-22:00 UNKNOWN, 23:00 GO 40kph -30C 2cm/h
+    1Jan 1/1 Summit: 00-21h 30kph -25C, 21-22h 30kph -30C 2cm/h, 22-23h 30kph -25C, 23-24h 41kph -25C !WIND
+    1Jan PUSH 1/1 S Col 1h>Summit 23h: leave 00:00-22:00 NO !WIND, 23:00 UNKNOWN
+
+    """
+  with_tool(() => {
+    expect run_command("{limits} --push 'S Col : 1, Summit:23'", input: forecast) == CommandResult {
+      stdout: printed,
+      stderr: missing_camp("2027-12-31", "Summit") + missing_camp("2028-01-01", "S Col"),
+    }
+  })
+}

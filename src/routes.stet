@@ -1,5 +1,5 @@
 // A summit push's route, which the command line gives as in Col:3,Summit:9,Col:4.
-import ./days { hours_per_day }
+import ./days { Day, hours_per_day }
 import ./rows
 
 // So a push never reaches past the day after its start.
@@ -37,6 +37,16 @@ fn Route.of(take legs: List<Leg>) -> Route? {
 
   if not (1 <= camp_by_hour.size <= hours_per_day) { return none }
   Route { legs, camp_by_hour }
+}
+
+// Names each of them once, however often the route comes back to it.
+pub fn Route.camps_missing_from(self, day: Day) -> List<Text> {
+  var missing = List<Text>()
+  for leg in @legs {
+    if not day.camps.any(camp => camp.name == leg.camp) { missing.push_unique(leg.camp) }
+  }
+
+  missing
 }
 
 pub fn read(text: Str) -> Route? {
