@@ -64,7 +64,7 @@ pub fn random_forecast(seed: u64, max_camps: Int, max_hours: Int) -> Forecast {
   Forecast { limits, days, csv }
 }
 
-fn pick(edit rng: random.Rng, choices: [Int]) -> Int { choices[rng.below(choices.size)] }
+pub fn pick(edit rng: random.Rng, choices: [Int]) -> Int { choices[rng.below(choices.size)] }
 
 // The weather wanders from near the limits. Each day has its own camps, gustiness, difference
 // between camps and share of missing hours.
@@ -100,7 +100,7 @@ fn random_camps(edit rng: random.Rng, limits: Figures, count: Int, hour_count: I
 }
 
 // Two camps may be at the same altitude if their names are in order. The lowest may be at 0.
-fn csv_lines(date: Str, camps: [Camp], edit rng: random.Rng) -> List<Text> {
+pub fn csv_lines(date: Str, camps: [Camp], edit rng: random.Rng) -> List<Text> {
   top = pick(edit rng, [900_000, 884_886, 100_000, 100])
   var lines = List<Text>(), altitude = top
   for at, camp in camps {
@@ -231,6 +231,6 @@ fn check_period(words: [Str], covered: [Figures], limits: Figures) -> Figures {
   Figures { wind, temperature, snow }
 }
 
-fn number(word: Str, unit: Str) -> Int {
+pub fn number(word: Str, unit: Str) -> Int {
   word.strip_suffix(unit)?.to_int() else panic("{word} isn't a number of {unit}")
 }

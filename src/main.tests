@@ -3,6 +3,7 @@ import random
 import server/scenarios { CommandResult, becomes_true, run_command, start_command }
 import ./climber
 import ./model
+import ./push_model
 
 const limits = "--max-wind 40 --min-temp -30 --max-snow 2"
 const header = "time,camp,altitude_m,wind_kph,temp_c,snow_cm\n"
@@ -725,6 +726,72 @@ test "a push of 24 hours reaches into the new year, and each day warns of its ow
     expect run_command("{limits} --push 'S Col : 1, Summit:23'", input: forecast) == CommandResult {
       stdout: printed,
       stderr: missing_camp("2027-12-31", "Summit") + missing_camp("2028-01-01", "S Col"),
+    }
+  })
+}
+
+test "with --push, a day's own messages are as without it, and the model's follow them" (seed: u64)
+    with scenarios {
+  var rng = random.new(~seed)
+  push = push_model.random_push(seed)
+  days = push.forecast.days
+
+  // The push's periods may only just fit, or only just not, but a day's own always do.
+  spare = rng.below([3, 20, 120][rng.below(3)]) - 1
+  chars = max(
+    push.least_chars(days[rng.below(days.size)]) + spare,
+    model.longest_single_hour(push.forecast) + 4,
+  )
+  options = "{push.forecast.limit_options()} --chars {chars} --messages 99"
+  with_tool(() => {
+    plain = run_command(options, input: push.forecast.csv)
+    expect plain.exit_code == 0
+
+    var expected = CommandResult {}
+    result = run_command("{options} {push.option()}", input: push.forecast.csv)
+    for day in days {
+      expected.stdout.add(day.messages_in(plain.stdout).join("\n") + "\n")
+      for camp in push.missing_camps(day) { expected.stderr.add(missing_camp(day.full_date, camp)) }
+      messages = push.messages(day, chars) else {
+        error = result.stderr.lines().last() else panic("there's no error")
+        expect error.starts_with("peakcast: {day.full_date}: ")
+          and error.ends_with("--chars {chars}")
+        expected.stderr.add("{error}\n")
+        expected.exit_code = 2
+        break
+      }
+
+      expected.stdout.add(messages.join("\n") + "\n")
+    }
+
+    expect result == expected
+  })
+}
+
+test "wherever a forecast is cut off, each GO is true to the whole one" (seed: u64) with scenarios {
+  var rng = random.new(~seed)
+  push = push_model.random_push(seed)
+  options = "{push.forecast.limit_options()} --messages 99 --chars 400 {push.option()}"
+  rows = push.forecast.csv.lines()
+  with_tool(() => {
+    for _ in 0..2 {
+      at = 2 + rng.below(rows.size - 2)
+      before = rows[..at].join("\n") + "\n"
+      between_rows = run_command(options, input: before)
+      expect between_rows.exit_code == 0
+      push.check_each_go(between_rows.stdout)
+
+      // The last day has no messages, and the day before it has only its own.
+      within_row = run_command(options, input: before + rows[at][..1 + rng.below(rows[at].size)])
+      begun = push.forecast.days.filter(day => before.contains(day.full_date))
+      var sent = ""
+      for done, day in begun[..begun.size - 1] {
+        for message in day.messages_in(between_rows.stdout) {
+          if done < begun.size - 2 or not message.contains(" PUSH ") { sent.add("{message}\n") }
+        }
+      }
+
+      expect within_row.exit_code == 1 and within_row.stdout == sent
     }
   })
 }

@@ -59,7 +59,7 @@ fn merged_entry(band: [Camp], start: Int, end: Int, limits: Figures) -> Entry? {
   }
 }
 
-fn marks(figures: Figures, limits: Figures) -> Text {
+pub fn marks(figures: Figures, limits: Figures) -> Text {
   var text = ""
   if figures.wind > limits.wind { text.add(" !WIND") }
   if figures.temperature < limits.temperature { text.add(" !COLD") }
