@@ -58,7 +58,15 @@ pub fn Departures.verdict(self, start: time.Hour, next: read Day?, limits: Limit
     List<Weather?>.filled(camps.size, none)
   }
 
-  @until_midnight[start].join(Exposure.of(after_midnight)).verdict(limits)
+  later = Exposure.of(after_midnight)
+  whole = @until_midnight[start].join(later)
+
+  spec met = hours_met(@route, start, @day, next)
+  spec before_midnight = hours_met(@route, start, @day, none)[..hours_until_midnight(@route, start)]
+  prove met == before_midnight + after_midnight
+  proof verdicts.join_sums_up(@until_midnight[start], before_midnight, later, after_midnight)
+  proof verdicts.verdict_is_right(whole, met, limits)
+  whole.verdict(limits)
 }
 
 // The weather for an hour at each of the camps in turn.

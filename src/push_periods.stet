@@ -52,6 +52,23 @@ pub fn merge_starts(by_start: [Verdict]) -> List<PushPeriod> {
 
   var periods = List<PushPeriod>(), first = 0
   while first < hours_per_day {
+    invariant first >= 0 and every start in 0..hours_per_day {
+      periods.count(period => period.first <= start <= period.last)
+        == if start < first { 1 } else { 0 }
+    }
+
+    // The latest period ended because this start is unlike it.
+    invariant if periods.last() is some(latest) {
+      first == latest.last + 1
+        and (first == hours_per_day or not are_alike(latest.verdict, by_start[first]))
+    }
+
+    invariant every period in periods { period.sums_up(by_start) }
+    invariant every at in 1..periods.size {
+      periods[at].first == periods[at - 1].last + 1
+        and not are_alike(periods[at - 1].verdict, periods[at].verdict)
+    }
+
     period = period_from(by_start, first)
     periods.push(period)
     first = period.last + 1

@@ -68,6 +68,17 @@ pub fn Exposure.join(self, other: Exposure) -> Exposure {
   Exposure { worst, has_gap: @has_gap or other.has_gap }
 }
 
+// The hours before midnight and those after it can be summed up apart.
+pub proof fn join_sums_up(one: Exposure, earlier: [Weather?], other: Exposure, later: [Weather?]) {
+  require one.sums_up(earlier), other.sums_up(later)
+  claim one.join(other).sums_up(earlier + later)
+}
+
+pub proof fn verdict_is_right(exposure: Exposure, hours: [Weather?], limits: Limits) {
+  require exposure.sums_up(hours), hours.size > 0
+  claim exposure.verdict(limits).is_right_for(hours, limits)
+}
+
 pub fn Exposure.verdict(self, limits: Limits) -> Verdict {
   worst = @worst else return :unknown
   marks = limits.hazards(worst)
