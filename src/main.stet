@@ -58,6 +58,8 @@ fn Options.settings(self) -> Settings {
 }
 
 fn Options.route(self) -> Route? {
+  claim if succeeds { (result is none) == (@push is none) }
+
   given = try @push
   routes.read(given.text()) else fail Failure {
     fault: :setup,
@@ -147,12 +149,51 @@ fn run(options: Options) {
       and settings.wanted_messages == options.messages
   }
 
+  // Push messages are for the day that was printed last, with its settings and the given route.
+  claim before print_pushes(departures, _, settings) {
+    last print_day(printed, own_settings) returned _
+      and identical(departures.day, printed)
+      and settings == own_settings
+  }
+
+  claim before print_pushes(departures, _, _) {
+    last Options.route(_) returned some(route) and departures.route == route
+  }
+
+  // They wait for the next day to be complete, or else for the input to end.
+  claim before print_pushes(departures, next, _) {
+    last DayGatherer.finish(_) returned some(latest)
+      and if next is some(day) {
+        identical(day, latest)
+      } else {
+        identical(departures.day, latest) and last io.Reader.read_line returned none
+      }
+  }
+
+  // With a route, each day has them once, before the next day's own.
+  claim before print_pushes(_, _, _) { print_pushes.calls.size == print_day.calls.size - 1 }
+  claim if succeeds {
+    print_pushes never failed
+      and print_pushes.calls.size == if options.push is none { 0 } else { print_day.calls.size }
+  }
+
   settings = options.settings()
   route = options.route()
   var reader = RowReader.new(), gatherer = DayGatherer.new(), waiting: Departures? = none
   {
     var input = io.reader_or_stdin(options.file?.path())
     loop {
+      // With a route, only the day that was printed last is waiting.
+      invariant if waiting is some(departures) {
+        route == departures.route
+          and print_pushes.calls.size == print_day.calls.size - 1
+          and last print_day(printed, own_settings) returned _
+          and identical(departures.day, printed)
+          and settings == own_settings
+      } else {
+        print_pushes.calls.size == 0 and (route is none or print_day.calls.size == 0)
+      }
+
       start = input.position()
       line = input.read_line(max_line_bytes) else break
       has_newline = had_newline(line, input.position() - start)
