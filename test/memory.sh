@@ -18,11 +18,13 @@ forecast() {
   }'
 }
 
-# Prints the peak memory in KB of a run on $1 days, from the file $2.
+# Prints the peak memory in KB of a run on $1 days, with the rest as its arguments.
 peak() {
-  env time -o peak -f %M "$PROGRAM" --max-wind 40 --min-temp -30 --max-snow 2 --chars 90 "$2" \
+  days=$1
+  shift
+  env time -o peak -f %M "$PROGRAM" --max-wind 40 --min-temp -30 --max-snow 2 --chars 90 "$@" \
     > messages 2> warnings || { tail -1 warnings >&2; exit 1; }
-  [ "$(grep -c '^[0-9]*May 1/' messages)" = "$1" ] || { echo "a day is missing" >&2; exit 1; }
+  [ "$(grep -c '^[0-9]*May 1/' messages)" = "$days" ] || { echo "a day is missing" >&2; exit 1; }
   cat peak
 }
 
@@ -32,8 +34,12 @@ month=$(peak 30 month.csv)
 from_file=$(peak 10000 years.csv)
 from_pipe=$(cat years.csv | peak 10000 -)
 
+# The route's camps are only there on the first two days, so each later day has warnings too.
+with_push=$(peak 10000 --push C5.0:20,C5.1:4 years.csv)
+[ "$(grep -c '^[0-9]*May PUSH 1/' messages)" = 10000 ] || { echo "a day has no push messages"; exit 1; }
+
 # A megabyte is about 100 bytes for each day.
-for years in "$from_file" "$from_pipe"; do
+for years in "$from_file" "$from_pipe" "$with_push"; do
   [ "$years" -le $((month + 1024)) ] || { echo "30 days took $month KB, and 10,000 took $years KB"; exit 1; }
 done
 

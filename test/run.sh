@@ -1,5 +1,5 @@
 #!/bin/sh
-# Runs the built program, $PROGRAM, on the README's example and on large forecasts.
+# Runs the built program, $PROGRAM, on the README's examples and on large forecasts.
 set -eu
 examples=$(dirname "$0")/../examples
 
@@ -30,14 +30,40 @@ check_messages() {
   ' messages
 }
 
+# Checks that no push message is too long, and that the periods' starts add up to $1.
+check_pushes() {
+  awk -v expected="$1" '
+    $2 != "PUSH" { next }
+    length($0) > 160 { print "too long: " $0; failed = 1 }
+    {
+      for (i = 4; i <= NF; i++) {
+        if ($i ~ /^[0-9][0-9]:00$/) starts += 1
+        if ($i ~ /^[0-9][0-9]:00-[0-9][0-9]:00$/) starts += 1 + substr($i, 7, 2) - substr($i, 1, 2)
+      }
+    }
+    END { if (starts != expected) print starts " starts, not " expected; exit failed || starts != expected }
+  ' with_pushes
+  grep -v '^[^ ]* PUSH ' with_pushes | cmp - messages
+}
+
 condense "$examples/everest.csv" > messages
 diff "$examples/everest.txt" messages
+
+condense --messages 1 --push Col:3,Summit:9,Col:4 "$examples/push.csv" > messages
+diff "$examples/push.txt" messages
 
 forecast 3650 6 | condense > messages 2> warnings
 check_messages $((3650 * 6 * 24))
 
+forecast 3650 6 | condense --push C0:1,C5:2 > with_pushes 2> warnings
+check_pushes $((3650 * 24))
+
 forecast 1 4000 | condense > messages 2> warnings
 check_messages $((4000 * 24))
+
+# The lowest camp is the last to be found.
+forecast 1 4000 | condense --push C0:3,C3999:17,C0:4 > with_pushes 2> warnings
+check_pushes 24
 
 # Inside these limits any camps may merge, which gives the search for fewer messages the most to try.
 forecast 1 4000 | "$PROGRAM" --max-wind 90 --min-temp -50 --max-snow 9 > messages 2> warnings
