@@ -117,7 +117,10 @@ pub fn camp_names(camps: [Camp]) -> Text {
 pub fn period_text(period: Period, limits: Limits) -> Text {
   claim result == period_words(period, limits)
 
-  var text = "{period.start.zero_pad(2)}-{period.end.zero_pad(2)}h"
+  // Every draft of a day words all of its periods, so the text gets its room at once.
+  var text = ""
+  text.reserve("00-24h 999kph -99C 99.9cm/h !WIND !COLD !SNOW".size)
+  text.add("{period.start.zero_pad(2)}-{period.end.zero_pad(2)}h")
   add_figures(edit text, period.worst)
   add_marks(edit text, limits.hazards(period.worst))
   text
@@ -157,7 +160,7 @@ pub fn push_period_text(period: PushPeriod) -> Text {
   text
 }
 
-fn add_figures(edit text: Text, worst: Weather) {
+inline fn add_figures(edit text: Text, worst: Weather) {
   claim text == old text + figures_words(worst)
 
   text.add(" {worst.wind}kph {worst.temperature}C")
@@ -168,7 +171,7 @@ fn add_figures(edit text: Text, worst: Weather) {
   }
 }
 
-fn add_marks(edit text: Text, hazards: Hazards) {
+inline fn add_marks(edit text: Text, hazards: Hazards) {
   if hazards.wind { text.add(" !WIND") }
   if hazards.cold { text.add(" !COLD") }
   if hazards.snow { text.add(" !SNOW") }
