@@ -2,6 +2,7 @@
 
 Condenses hourly mountain forecasts into a few short messages for a satellite messenger. It merges
 similar hours and altitudes, and keeps every dangerous spell and every calm window between them.
+Given a route, it also says when the team can leave for the summit.
 
     stet build
     tmp/main --max-wind 40 --min-temp -30 --max-snow 2 examples/everest.csv
@@ -22,6 +23,34 @@ That turns 144 rows for six camps into three messages, one to a line:
 - `!WIND`, `!COLD` and `!SNOW` mean that every hour of the period is beyond that limit. Without the
   word, every hour is inside it.
 
+## When to leave for the summit
+    tmp/main --max-wind 40 --min-temp -30 --max-snow 2 --messages 1 --push Col:3,Summit:9,Col:4 examples/push.csv
+
+That route is 3 hours in Col's weather, then 9 in Summit's, then 4 in Col's. Each day's own messages
+are followed by its push messages, which give a verdict for each start from 00:00 to 23:00:
+
+    20May 1/1 Summit: 00-16h 78kph -29C !WIND, 16-20h 63kph -27C !WIND, 20-22h 48kph -28C !WIND, 22-24h 38kph -28C; Col: 00-19h 60kph -25C !WIND, 19-24h 35kph -23C
+    20May PUSH 1/1 Col 3h>Summit 9h>Col 4h: leave 00:00-18:00 NO !WIND, 19:00-23:00 GO 38kph -29C 0.5cm/h
+    21May 1/1 Summit: 00-11h 34kph -29C, 11-15h 60kph -25C !WIND, 15-24h 74kph -28C !WIND; Col: 00-15h 36kph -24C 0.5cm/h, 15-24h 58kph -23C !WIND
+    21May PUSH 1/1 Col 3h>Summit 9h>Col 4h: leave 00:00-23:00 NO !WIND
+
+- `20May PUSH 1/1` is the only push message for starts on 20 May. They're numbered apart from the
+  day's own, and each repeats the route, so it can be read without the others.
+- `19:00-23:00` is five starts, since the first and the last are both included. One start is `19:00`.
+- `GO` means that every hour of the push has a forecast, at that leg's camp, inside all the limits.
+  Leaving at 19:00 on 20 May, the team is in Col's weather until 22:00, in Summit's through midnight
+  until 07:00 on 21 May, and in Col's again until 11:00. The summit's storm at 19:00 doesn't count.
+- `38kph -29C 0.5cm/h` is the worst that any of the period's starts meets. Here the snow falls at
+  Col at 11:00 on 21 May, so the 19:00 start misses it.
+- `NO !WIND` means that the push meets an hour beyond that limit. Each limit that it's known to
+  cross has its mark, even if other hours have no forecast.
+- `UNKNOWN` means that no hour is known to be beyond a limit, but some have no forecast. It's not a
+  `GO`. Expect it late on the forecast's last day.
+
+A day's push messages wait until the forecast's next day is complete, or the input ends well. So a
+bad row also holds back those of the day before the one being held. If a camp on the route has no
+rows on one of the forecast's days, there's a warning, in case it's misspelled.
+
 ## Running it
 The forecast is CSV, from a file or standard input, with a row for each hour at each camp:
 
@@ -29,8 +58,11 @@ The forecast is CSV, from a file or standard input, with a row for each hour at 
     2027-05-20T06:00,Summit,8849,38.2,-29.5,0
 
 Times are whole hours on the team's own clock. Altitudes are in meters, from 0 to 9000, which keeps
-out marks such as -9999 and most altitudes in feet. Days have to be in order, and a day's rows may be
-in any order. Each day is printed as soon as the next begins, so memory doesn't grow with the days.
+out marks such as -9999 and most altitudes in feet. An altitude of 0 is sea level, and isn't taken
+for a missing one, so writing 0 for an unknown altitude can change which camp is the summit.
+
+Days have to be in order, and a day's rows may be in any order. Each day's own messages are printed
+as soon as the next day begins, so memory doesn't grow with the days.
 
 The last row has to end with a newline, LF or CR LF, since a download that broke off could turn a
 wind of 120 into 12. Without one it's a bad row, even if it looks whole, so a file from some editors
@@ -41,7 +73,8 @@ is still sent.
 |-|-|
 | `--max-wind KPH`, `--min-temp CELSIUS`, `--max-snow CM` | The team's limits, all required. Snow is for one hour. A figure that equals its limit is inside it. |
 | `--chars N` | The most characters in a message, 160 by default. |
-| `--messages N` | How many messages a day should fit in, 3 by default. More leaves room for more detail. |
+| `--messages N` | How many messages a day should fit in, 3 by default. More leaves room for more detail. Push messages don't count. |
+| `--push ROUTE` | Say when to leave on this route. Each leg is a camp's name and whole hours, at least 1, with at most 24 in all. |
 
 To fit a day, it merges more and more freely. The highest camp is the summit, which stays on its
 own, is followed three times as closely as the others, and more closely still if there's room left.
@@ -51,7 +84,8 @@ with a warning. The search's time grows with the camps times the camps that a me
 4,000 camps take a few seconds at 160 characters, and most of a minute at 12,000.
 
 It exits with 1 for a mistake in the forecast, with 2 for a wrong option, a file that can't be read
-or a `--chars` too small for the day however it's merged, and with 3 if output was lost.
+or a `--chars` too small for the day however it's merged, or for one of a push's periods, and with 3
+if output was lost.
 
 ## What's proved
 The proofs start from a row's cells, once each figure has been parsed to the nearest float. They end
@@ -70,7 +104,7 @@ From a row to a day:
 - A line that's found to have no newline is a bad row. Finding that out is only tested.
 - Once a row is found to be bad or a read fails, no more is printed, and the exit code isn't 0.
 
-From a day to its printed lines, with the limits and `--chars` that were given:
+From a day to its own printed lines, with the limits and `--chars` that were given:
 - No message is longer than `--chars`.
 - Each forecast hour is in exactly one period for each camp, and no other hour is in any.
 - A period's figures never understate the wind, the cold or the snow of any of its hours.
@@ -85,11 +119,32 @@ From a day to its printed lines, with the limits and `--chars` that were given:
 - A day's messages go out in one write, and nothing is printed for a day that's refused.
 - A day gets a warning just when it has more messages than `--messages`.
 
+From a route's legs and the days to the push lines, with the same limits and `--chars`:
+- Legs are accepted just when they take from 1 to 24 hours in all. A push meets each leg's camp for
+  that leg's hours, and after midnight meets the next calendar day or nothing.
+- Each of a day's 24 starts is in exactly one period. It's `GO` just when every hour that it meets
+  has a forecast inside all the limits. It's `NO` just when one is beyond a limit, with the marks of
+  just those limits.
+- A `GO`'s figures are the worst wind, cold and snow that any of its starts meets.
+- Consecutive starts with the same verdict and marks are in one period.
+- No push message is longer than `--chars`. Each is exactly its date, `PUSH`, its number and the
+  total, the route, `leave` and whole periods. Each period is in exactly one message.
+- In a run that succeeds, each day's push messages are printed once, after its own and before the
+  next day's. Without `--push` there are none.
+- They're only printed once the next day is complete or the input has ended. They go out in one
+  write, and none does if they're refused.
+
 ## What's only tested
-- Splitting the CSV into rows and named cells, and reading the command line, the times and the
-  names. That includes refusing stray quotes that would hide a row, and which line an error names.
+- Splitting the CSV into rows and named cells, and reading the command line, the route, the times
+  and the names. That includes refusing stray quotes that would hide a row, and which line an error
+  names.
 - That a forecast that's cut off never gives a milder figure for an hour than the whole one had.
   Generated forecasts are cut after each byte of a row, with any column last.
+- That each `GO` from a forecast that's cut off is true to the whole one. Generated forecasts are cut
+  between rows and inside them.
+- That push messages are in order, each filled before the next and as few as fit, that they're
+  refused only if a period can't fit, and that they leave a day's own messages as they were. The
+  whole output for generated pushes is compared with a model's, and so are the warnings about camps.
 - That a day fits `--messages` whenever any of those mergings does, that it has the fewest messages
   when there's a warning, and that it's refused only if none fits `--chars`. These are compared with
   a model that tries every merging of generated days of up to 12 rows. Days of up to 24 hours and 12
@@ -106,9 +161,9 @@ From a day to its printed lines, with the limits and `--chars` that were given:
   input. Those have any limits, awkward names, and figures up to the ends of their ranges.
 - That a run ends without a panic, which exit code a failure has, and that a day is printed when the
   next begins.
-- Memory: 10,000 days take at most 1 MB more than 30 do, and a line with no end at most 10 MB more.
-  That script needs GNU time.
-- Large input: ten years at six camps, and one day at 4,000.
+- Memory: 10,000 days take at most 1 MB more than 30 do, even with `--push`, and a line with no end
+  at most 10 MB more. That script needs GNU time.
+- Large input: ten years at six camps, and one day at 4,000, with and without `--push`.
 
 ## What's checked as it runs
 When the search for fewer messages is used, the program panics, before it prints that day, if a plan
