@@ -63,6 +63,8 @@ pub fn Departures.verdict(self, start: time.Hour, next: read Day?, limits: Limit
 
   spec met = hours_met(@route, start, @day, next)
   spec before_midnight = hours_met(@route, start, @day, none)[..hours_until_midnight(@route, start)]
+
+  // The two parts are the whole push, with no hour lost or repeated at midnight.
   prove met == before_midnight + after_midnight
   proof verdicts.join_sums_up(@until_midnight[start], before_midnight, later, after_midnight)
   proof verdicts.verdict_is_right(whole, met, limits)

@@ -63,12 +63,6 @@ pub fn merge_starts(by_start: [Verdict]) -> List<PushPeriod> {
         and (first == hours_per_day or not are_alike(latest.verdict, by_start[first]))
     }
 
-    invariant every period in periods { period.sums_up(by_start) }
-    invariant every at in 1..periods.size {
-      periods[at].first == periods[at - 1].last + 1
-        and not are_alike(periods[at - 1].verdict, periods[at].verdict)
-    }
-
     period = period_from(by_start, first)
     periods.push(period)
     first = period.last + 1

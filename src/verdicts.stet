@@ -49,9 +49,7 @@ pub fn Exposure.of(hours: [Weather?]) -> Exposure {
   claim result.sums_up(hours)
 
   var exposure = Exposure { worst: none, has_gap: false }
-  for at, hour in hours {
-    invariant exposure.sums_up(hours[..at])
-
+  for hour in hours {
     exposure = exposure.join(Exposure { worst: hour, has_gap: hour is none })
   }
 

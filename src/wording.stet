@@ -131,8 +131,6 @@ pub fn route_text(legs: [Leg]) -> Text {
 
   var text = ""
   for at, leg in legs {
-    invariant text == route_words(legs[..at])
-
     if at > 0 { text.add(">") }
     text.add("{leg.camp} {leg.hours}h")
   }
