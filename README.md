@@ -40,8 +40,8 @@ are followed by its push messages, which give a verdict for each start from 00:0
 - `GO` means that every hour of the push has a forecast, at that leg's camp, inside all the limits.
   Leaving at 19:00 on 20 May, the team is in Col's weather until 22:00, in Summit's through midnight
   until 07:00 on 21 May, and in Col's again until 11:00. The summit's storm at 19:00 doesn't count.
-- `38kph -29C 0.5cm/h` is the worst that any of the period's starts meets. Here the snow falls at
-  Col at 11:00 on 21 May, so the 19:00 start misses it.
+- `38kph -29C 0.5cm/h` is the worst that any of the period's starts meets. Here the heaviest snow
+  falls at Col at 11:00 on 21 May, so only the later starts meet it.
 - `NO !WIND` means that the push meets an hour beyond that limit. Each limit that it's known to
   cross has its mark, even if other hours have no forecast.
 - `UNKNOWN` means that no hour is known to be beyond a limit, but some have no forecast. It's not a
