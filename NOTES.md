@@ -1,10 +1,12 @@
 # Notes
 
 ## Open questions
-None.
+- Should `--summit-wind` also decide a push's verdicts? Its ticket speaks only of the summit's periods,
+  and says that nothing else changes. But rule 11 has a `GO` inside all our limits, and otherwise we'd
+  say `GO` into a summit hour that's marked `!WIND`. So for now it does, in the hours at the summit.
 
 ## Rules that must always hold
-Rules 2, 4, 6 and 8 are about a day's own messages, and 11 and 12 about its push messages.
+Rules 2, 4, 6, 8 and 13 are about a day's own messages, and 11 and 12 about its push messages.
 
 1. No message is longer than the device allows.
 2. Every forecast hour is reported exactly once for each camp, and no other hour is.
@@ -22,8 +24,11 @@ Rules 2, 4, 6 and 8 are about a day's own messages, and 11 and 12 about its push
    forecast had.
 10. A row whose altitude is outside 0 to 9000 never reaches a message.
 11. A start is `GO` just when every hour of its push has a forecast, at the camp where we'll be,
-    inside all our limits. Each start gets exactly one verdict.
+    inside all our limits for that camp. Each start gets exactly one verdict.
 12. No push meets worse wind, cold or snow than its `GO` says, wherever the forecast is cut off.
+13. A summit period has `!WIND` just when its hours are beyond the summit's wind limit.
+14. No other camp's wind is judged by the summit's limit.
+15. Leaving out `--summit-wind` gives the same answers as setting it to `--max-wind`.
 
 ## Other rules
 - Wind is rounded up to a whole km/h, temperature down to a whole degree, and snow up to 0.1 cm, from
@@ -49,6 +54,10 @@ Rules 2, 4, 6 and 8 are about a day's own messages, and 11 and 12 about its push
   error stay printed, so check the exit code before sending.
 - Each day has its own camps and its own summit. Camps at the same altitude are in order of name, so
   of two that tie for highest, the first by name is the summit.
+- On a day with no rows for the real summit, as when a forecast is cut between rows, the highest camp
+  that's left gets `--summit-wind`. That can add a `!WIND` or a `NO`, but never gives a `GO`.
+- A push's hour is at the summit if its camp is the summit of that hour's own day. So one leg's wind
+  limit can change at midnight.
 - Even with room to spare, the summit's hours merge within 3 km/h, 1 degree and 0.3 cm, and other
   camps' within three times that, if the merged period fits in a message.
 - Weather on one side of every limit merges, however unlike it is, if that's what it takes to fit
