@@ -2,7 +2,7 @@
 import ./days { Camp, hours_per_day }
 import ./periods { Hours, Period, are_within, merge_hours, times_covered }
 import ./spreads { Spread, Tolerance, stands_for }
-import ./weather { Limits }
+import ./weather { Limits, TeamLimits }
 
 // How closely the summit's weather is followed, and how closely that of the camps below it.
 pub data Detail { summit: Tolerance, below: Tolerance }
@@ -26,22 +26,32 @@ pub spec fn reports(periods: [Period], camp: Camp, limits: Limits, tolerance: In
     }
 }
 
-pub spec fn Band.is_true_to(self, camps: [Camp], limits: Limits, detail: Detail) -> Bool {
+pub spec fn Band.is_true_to(self, camps: [Camp], limits: TeamLimits, detail: Detail) -> Bool {
   @end <= camps.size
     and (@first > 0 or @end == 1)  // The summit has a band to itself.
     and every at in @first..@end {
-      reports(@periods, camps[at], limits, if at == 0 { detail.summit } else { detail.below })
+      reports(
+        @periods,
+        camps[at],
+        limits.at(at),
+        if at == 0 { detail.summit } else { detail.below },
+      )
     }
 }
 
-pub spec fn condenses(bands: [Band], camps: [Camp], limits: Limits, detail: Detail) -> Bool {
+pub spec fn condenses(bands: [Band], camps: [Camp], limits: TeamLimits, detail: Detail) -> Bool {
   (every at in 0..camps.size { bands.count(band => band.first <= at < band.end) == 1 })
     and every band in bands { band.is_true_to(camps, limits, detail) }
 }
 
 // A band stops growing before its camps' names, with a character between each two, would take more
 // than `name_room`.
-pub fn merge_camps(camps: [Camp], limits: Limits, detail: Detail, name_room: Int) -> List<Band> {
+pub fn merge_camps(
+  camps: [Camp],
+  limits: TeamLimits,
+  detail: Detail,
+  name_room: Int,
+) -> List<Band> {
   claim condenses(result, camps, limits, detail)
 
   var bands = List<Band>(), first: Size = 0
@@ -68,7 +78,7 @@ pub spec fn Band.is_unmerged(self, camps: [Camp]) -> Bool {
     }
 }
 
-pub fn unmerged(camps: [Camp], limits: Limits, detail: Detail) -> List<Band> {
+pub fn unmerged(camps: [Camp], limits: TeamLimits, detail: Detail) -> List<Band> {
   claim condenses(result, camps, limits, detail)
   claim result.size == camps.size
   claim every at, band in result { band.first == at and band.is_unmerged(camps) }
@@ -108,10 +118,17 @@ fn single_hours(camp: Camp) -> List<Period> {
   periods
 }
 
-fn band_from(camps: [Camp], first: Size, limits: Limits, detail: Detail, name_room: Int) -> Band {
+fn band_from(
+  camps: [Camp],
+  first: Size,
+  limits: TeamLimits,
+  detail: Detail,
+  name_room: Int,
+) -> Band {
   proved require first < camps.size
   claim result.first == first and result.is_true_to(camps, limits, detail)
 
+  own_limits = limits.at(first)
   tolerance = detail.tolerance(first)
   var hours = hours_at(camps[first]), end: Size = first + 1, names_size = camps[first].name.size
   while first > 0 and end < camps.size {
@@ -120,12 +137,12 @@ fn band_from(camps: [Camp], first: Size, limits: Limits, detail: Detail, name_ro
     if names_size + 1 + camps[end].name.size > name_room { break }
 
     // Half of the tolerance is kept for merging hours, or the band's periods would be very short.
-    hours = with_camp(hours, camps[end], limits, tolerance / 2) else break
+    hours = with_camp(hours, camps[end], own_limits, tolerance / 2) else break
     names_size += 1 + camps[end].name.size
     end += 1
   }
 
-  periods = merge_hours(hours, limits, tolerance)
+  periods = merge_hours(hours, own_limits, tolerance)
 
   Band { first, end, periods }
 }

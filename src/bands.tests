@@ -1,6 +1,6 @@
 import ./weather { Weather }
 
-const limits = Limits { max_wind: 40, min_temperature: -30, max_snow: 2.0 }
+const limits = TeamLimits { max_wind: 40, summit_wind: 40, min_temperature: -30, max_snow: 2.0 }
 
 // A camp whose forecast begins with these winds, and has no hours after them.
 fn camp(name: Str, winds: [Int]) -> Camp {

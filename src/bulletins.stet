@@ -6,10 +6,10 @@ import ./messages { Entry, Message, TooLong, carries, pack }
 import ./reports { are_worded, entries_for, reports_are_true, reports_in, unmerged_reports }
 import ./search
 import ./spreads { Tolerance, is_on_same_sides, never_understates, widest_tolerance }
-import ./weather { Limits }
+import ./weather { TeamLimits }
 import ./wording
 
-pub data Settings { limits: Limits, max_chars: Int, wanted_messages: Int }
+pub data Settings { limits: TeamLimits, max_chars: Int, wanted_messages: Int }
 
 // A day's messages, and the steps that led to them.
 pub data Bulletin {
@@ -66,7 +66,7 @@ pub proof fn each_hour_is_told_once(
     if report.covers(camp, hour) {
       forecast is some(actual)
         and never_understates(report.period.worst, actual)
-        and is_on_same_sides(report.period.worst, actual, settings.limits)
+        and is_on_same_sides(report.period.worst, actual, settings.limits.at(camp))
     }
   }
 
@@ -78,10 +78,11 @@ pub proof fn each_hour_is_told_once(
 pub spec fn fits_hour_by_hour(day: Day, settings: Settings) -> Bool {
   count = day.camps.sum(camp => camp.forecast_hours())
   room = settings.max_chars - wording.heading_words(day.date, count, count, :own).size
-  every camp in day.camps {
+  every at, camp in day.camps {
     every hour in camp.hours {
       if hour is some(actual) {
-        (camp.name + ": 00-01h" + wording.weather_words(actual, settings.limits)).size <= room
+        (camp.name + ": 00-01h" + wording.weather_words(actual, settings.limits.at(at))).size
+          <= room
       }
     }
   }

@@ -1,8 +1,8 @@
 import time
 import ./days { Camp }
-import ./weather { Weather }
+import ./weather { Weather, Wind }
 
-const limits = Limits { max_wind: 60, min_temperature: -30, max_snow: 2.0 }
+const limits = TeamLimits { max_wind: 60, summit_wind: 60, min_temperature: -30, max_snow: 2.0 }
 
 // A camp whose forecast begins with these winds, and has no hours after them.
 fn camp(name: Str, winds: [Int]) -> Camp {
@@ -11,11 +11,10 @@ fn camp(name: Str, winds: [Int]) -> Camp {
   Camp { name, altitude: 0.0, hours }
 }
 
-fn composed(camps: [Camp], max_chars: Int, wanted_messages: Int) -> Text {
+fn composed(camps: [Camp], max_chars: Int, wanted_messages: Int, summit_wind: Wind = 60) -> Text {
   day = Day { date: time.Date { year: 2027, month: 5, day: 20 }, camps }
-  compose(day, Settings { limits, max_chars, wanted_messages }).messages
-    .map(message => message.text)
-    .join("\n")
+  settings = Settings { limits: TeamLimits { ..limits, summit_wind }, max_chars, wanted_messages }
+  compose(day, settings).messages.map(message => message.text).join("\n")
 }
 
 const same_rise: List<Camp> = [camp("Top", [10, 20, 30]), camp("C1", [10, 20, 30])]
@@ -94,6 +93,21 @@ test "a day that needs the search still gets its detail, the summit's first" {
     """
   expect composed(camps, 60, 2) == """
     20May 1/2 Top: 00-01h 10kph -20C, 01-02h 20kph -20C
+    20May 2/2 C4+C3+C2+C1+BC: 00-02h 19kph -20C
+    """
+}
+
+test "only the summit is split and marked by the summit's wind limit" {
+  camps = [camp("Top", [30, 31]), camp("C2", [30, 31]), camp("C1", [31, 30])]
+  expect composed(camps, 160, 1, summit_wind: 30)
+    == "20May 1/1 Top: 00-01h 30kph -20C, 01-02h 31kph -20C !WIND; C2+C1: 00-02h 31kph -20C"
+}
+
+test "the search keeps to each camp's own wind limit too" {
+  // These names leave too little room for a draft to merge the camps.
+  camps = [camp("Top", [10, 11, 61]), camp("C4", [9, 19]), camp("C3", [19, 9])] + alike
+  expect composed(camps, 58, 2, summit_wind: 10) == """
+    20May 1/2 Top: 00-01h 10kph -20C, 01-03h 61kph -20C !WIND
     20May 2/2 C4+C3+C2+C1+BC: 00-02h 19kph -20C
     """
 }

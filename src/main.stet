@@ -10,7 +10,7 @@ import ./messages { Message, TooLong }
 import ./push_bulletins
 import ./routes { Route }
 import ./rows { BadRow, RowReader }
-import ./weather { Limits, Snowfall, Temperature, Wind }
+import ./weather { Snowfall, TeamLimits, Temperature, Wind }
 
 // Apart from --help, only `print_day` and `print_pushes` print, so their claims cover all of the
 // output.
@@ -51,7 +51,12 @@ data Failure { fault: Fault, message: Text }
 
 fn Options.settings(self) -> Settings {
   Settings {
-    limits: Limits { max_wind: @max_wind, min_temperature: @min_temp, max_snow: @max_snow },
+    limits: TeamLimits {
+      max_wind: @max_wind,
+      summit_wind: @max_wind,
+      min_temperature: @min_temp,
+      max_snow: @max_snow,
+    },
     max_chars: @chars,
     wanted_messages: @messages,
   }

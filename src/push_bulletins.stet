@@ -27,7 +27,10 @@ pub spec fn PushBulletin.is_sound(
 ) -> Bool {
   @by_start.size == hours_per_day
     and (every start in 0..hours_per_day {
-      @by_start[start].is_right_for(hours_met(route, start, day, next), settings.limits)
+      @by_start[start].is_right_for(
+        hours_met(route, start, day, next),
+        settings.limits.below_summit(),
+      )
     })
     and divides(@periods, @by_start)
     and @entries.size == @periods.size
@@ -49,7 +52,7 @@ pub proof fn go_can_be_trusted(
 ) {
   require bulletin.is_sound(route, day, next, settings)
 
-  spec limits = settings.limits
+  spec limits = settings.limits.below_summit()
   spec hours = hours_met(route, start, day, next)
   spec is_safe = every hour in hours {
     hour is some(actual)
@@ -76,8 +79,10 @@ pub fn compose(departures: Departures, next: read Day?, settings: Settings) -> P
     result.is_sound(departures.route, departures.day, next, settings)
   }
 
-  by_start =
-    List.filled_by(hours_per_day, start => departures.verdict(start, next, settings.limits))
+  by_start = List.filled_by(
+    hours_per_day,
+    start => departures.verdict(start, next, settings.limits.below_summit()),
+  )
   periods = merge_starts(by_start)
   route = wording.route_text(departures.route.legs)
   entries = periods.map(period => Entry { camps: route, period: wording.push_period_text(period) })

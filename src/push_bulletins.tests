@@ -1,8 +1,8 @@
 import ./days { Camp }
 import ./messages { TooLong }
-import ./weather { Limits, Weather }
+import ./weather { TeamLimits, Weather }
 
-const limits = Limits { max_wind: 40, min_temperature: -30, max_snow: 2.0 }
+const limits = TeamLimits { max_wind: 40, summit_wind: 40, min_temperature: -30, max_snow: 2.0 }
 
 // The messages for a push of one hour at Top, which has these winds from midnight on.
 fn composed(winds: [Int], max_chars: Int) -> List<Text> {

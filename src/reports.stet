@@ -5,7 +5,7 @@ import ./days { Camp }
 import ./messages { Entry }
 import ./periods { Period, times_covered }
 import ./spreads { is_on_same_sides, never_understates }
-import ./weather { Limits }
+import ./weather { TeamLimits }
 import ./wording
 
 // What one entry says: a period, for the camps from `first` up to `end`.
@@ -24,15 +24,20 @@ pub spec fn reports_of(band: Band) -> [Report] {
   band.periods.map(period => Report { first: band.first, end: band.end, period })
 }
 
-pub spec fn are_worded(entries: [Entry], told: [Report], camps: [Camp], limits: Limits) -> Bool {
+pub spec fn are_worded(
+  entries: [Entry],
+  told: [Report],
+  camps: [Camp],
+  limits: TeamLimits,
+) -> Bool {
   entries.size == told.size and every at, report in told {
     report.first < report.end <= camps.size
       and entries[at].camps == wording.names_words(camps[report.first..report.end])
-      and entries[at].period == wording.period_words(report.period, limits)
+      and entries[at].period == wording.period_words(report.period, limits.at(report.first))
   }
 }
 
-pub fn entries_for(bands: [Band], camps: [Camp], limits: Limits) -> List<Entry> {
+pub fn entries_for(bands: [Band], camps: [Camp], limits: TeamLimits) -> List<Entry> {
   proved require every band in bands { band.end <= camps.size }
   claim are_worded(result, reports_in(bands), camps, limits)
 
@@ -42,6 +47,7 @@ pub fn entries_for(bands: [Band], camps: [Camp], limits: Limits) -> List<Entry> 
     invariant are_worded(entries, reports_in(bands[..done]), camps, limits)
 
     names = wording.camp_names(camps[band.first..band.end])
+    own_limits = limits.at(band.first)
     for at, period in band.periods {
       invariant are_worded(
         entries,
@@ -50,7 +56,7 @@ pub fn entries_for(bands: [Band], camps: [Camp], limits: Limits) -> List<Entry> 
         limits,
       )
 
-      entries.push(Entry { camps: names, period: wording.period_text(period, limits) })
+      entries.push(Entry { camps: names, period: wording.period_text(period, own_limits) })
     }
   }
 
@@ -61,7 +67,7 @@ pub fn entries_for(bands: [Band], camps: [Camp], limits: Limits) -> List<Entry> 
 pub proof fn reports_are_true(
   bands: [Band],
   camps: [Camp],
-  limits: Limits,
+  limits: TeamLimits,
   detail: Detail,
   camp: Size,
   hour: time.Hour,
@@ -75,7 +81,7 @@ pub proof fn reports_are_true(
     if report.covers(camp, hour) {
       forecast is some(actual)
         and never_understates(report.period.worst, actual)
-        and is_on_same_sides(report.period.worst, actual, limits)
+        and is_on_same_sides(report.period.worst, actual, limits.at(camp))
     }
   }
 

@@ -7,7 +7,7 @@ import ./bands { Band, Detail, condenses, hours_at, includes, with_camp }
 import ./days { Camp, Day, hours_per_day }
 import ./periods { Boundary, Hours, Period, are_within, times_covered }
 import ./spreads { Tolerance }
-import ./weather { Limits }
+import ./weather { Limits, TeamLimits }
 import ./wording { after_camps, between_bands, between_periods, number_size }
 
 const shortest_period_size = "00-01h 0kph 0C".size
@@ -51,7 +51,7 @@ fn is_earlier(place: Place, known: Place?) -> Bool {
 }
 
 // Returns none if there's no way to fit every period in a message.
-pub fn fewest_messages(day: Day, limits: Limits, detail: Detail, max_chars: Int) -> Plan? {
+pub fn fewest_messages(day: Day, limits: TeamLimits, detail: Detail, max_chars: Int) -> Plan? {
   claim if result is some(plan) { condenses(plan.bands, day.camps, limits, detail) }
 
   // The total is in each heading, so one with more digits leaves less room.
@@ -63,7 +63,7 @@ pub fn fewest_messages(day: Day, limits: Limits, detail: Detail, max_chars: Int)
   }
 }
 
-fn best_bands(camps: [Camp], limits: Limits, detail: Detail, page: Page) -> Plan? {
+fn best_bands(camps: [Camp], limits: TeamLimits, detail: Detail, page: Page) -> Plan? {
   claim if result is some(plan) { condenses(plan.bands, camps, limits, detail) }
 
   // For each number of camps, the earliest place after them, and the band that ends there.
@@ -72,6 +72,7 @@ fn best_bands(camps: [Camp], limits: Limits, detail: Detail, page: Page) -> Plan
   places[0] = Place { messages: 0, size: 0 }
   for first in 0..camps.size {
     from = places[first] else continue
+    own_limits = limits.at(first)
     tolerance = detail.tolerance(first)
     var hours = hours_at(camps[first]), end: Size = first + 1, names_size = camps[first].name.size
     while names_size <= page.max_chars {
@@ -79,14 +80,14 @@ fn best_bands(camps: [Camp], limits: Limits, detail: Detail, page: Page) -> Plan
       invariant first < end <= camps.size and (first > 0 or end == 1)
       invariant every at in first..end { includes(hours, camps[at]) }
 
-      found = best_periods(hours, limits, tolerance, page, from, names_size, places[end])
+      found = best_periods(hours, own_limits, tolerance, page, from, names_size, places[end])
       if found is some((periods, place)) {
         places[end] = place
         last_bands[end] = Band { first, end, periods }
       }
 
       if first == 0 or end == camps.size { break }
-      hours = with_camp(hours, camps[end], limits, tolerance) else break
+      hours = with_camp(hours, camps[end], own_limits, tolerance) else break
       names_size += 1 + camps[end].name.size
       end += 1
     }
@@ -96,13 +97,23 @@ fn best_bands(camps: [Camp], limits: Limits, detail: Detail, page: Page) -> Plan
   Plan { bands: trace_bands(last_bands, camps, limits, detail), messages: last.messages }
 }
 
-spec fn are_last_bands(last_bands: [Band?], camps: [Camp], limits: Limits, detail: Detail) -> Bool {
+spec fn are_last_bands(
+  last_bands: [Band?],
+  camps: [Camp],
+  limits: TeamLimits,
+  detail: Detail,
+) -> Bool {
   last_bands.size == camps.size + 1 and every end, last in last_bands {
     if last is some(band) { band.end == end and band.is_true_to(camps, limits, detail) }
   }
 }
 
-fn trace_bands(last_bands: [Band?], camps: [Camp], limits: Limits, detail: Detail) -> List<Band> {
+fn trace_bands(
+  last_bands: [Band?],
+  camps: [Camp],
+  limits: TeamLimits,
+  detail: Detail,
+) -> List<Band> {
   proved require are_last_bands(last_bands, camps, limits, detail)
   claim condenses(result, camps, limits, detail)
 

@@ -2,7 +2,7 @@ import ./messages
 import ./reports
 import ./weather { Weather }
 
-const limits = Limits { max_wind: 40, min_temperature: -30, max_snow: 2.0 }
+const limits = TeamLimits { max_wind: 40, summit_wind: 40, min_temperature: -30, max_snow: 2.0 }
 const widest = Detail { summit: 999, below: 999 }
 
 // A camp whose forecast begins with these winds, and has no hours after them.
