@@ -18,6 +18,8 @@ pub fn Day.weather_at(self, name: Str, hour: time.Hour) -> Weather? {
   (try @camps.first_where(camp => camp.name == name)).hours[hour]
 }
 
+pub fn Day.is_summit(self, name: Str) -> Bool { @camps.first() is some(top) and top.name == name }
+
 // Looking up a camp's hour finds the row for it, and finds nothing if there was none.
 pub proof fn weather_is_its_rows(day: Day, rows: [Row], name: Str, hour: time.Hour) {
   require day.is_made_of(rows)

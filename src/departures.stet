@@ -2,19 +2,23 @@
 import time
 import ./days { Day, hours_per_day }
 import ./routes { Route }
-import ./verdicts { Exposure, Verdict }
-import ./weather { Limits, Weather }
+import ./verdicts { Exposure, HourMet, Verdict }
+import ./weather { TeamLimits }
 
 // The forecast for each hour of a push that leaves at `start` on `day`. `next` is the forecast's
 // next day, if it has one.
-pub spec fn hours_met(route: Route, start: time.Hour, day: Day, next: Day?) -> [Weather?] {
+pub spec fn hours_met(route: Route, start: time.Hour, day: Day, next: Day?) -> [HourMet?] {
   range_list(0, route.camp_by_hour.size).map(step => {
     camp = route.camp_by_hour[step]
-    if start + step < 24 { return day.weather_at(camp, start + step) }
+    if start + step < 24 { return forecast_for(day, camp, start + step) }
     morrow = try next
     if morrow.date.day_number() != day.date.day_number() + 1 { return none }
-    morrow.weather_at(camp, start + step - 24)
+    forecast_for(morrow, camp, start + step - 24)
   })
+}
+
+spec fn forecast_for(day: Day, camp: Str, hour: time.Hour) -> HourMet? {
+  HourMet { weather: try day.weather_at(camp, hour), is_at_summit: day.is_summit(camp) }
 }
 
 // A day's starts, while they wait for the next day. The day's own rows aren't kept.
@@ -48,14 +52,14 @@ pub fn Departures.new(route: Route, day: Day) -> Departures {
 }
 
 // `next` is the forecast's next day, or none if the forecast has ended.
-pub fn Departures.verdict(self, start: time.Hour, next: read Day?, limits: Limits) -> Verdict {
+pub fn Departures.verdict(self, start: time.Hour, next: read Day?, limits: TeamLimits) -> Verdict {
   claim result.is_right_for(hours_met(@route, start, @day, next), limits)
 
   camps = @route.camp_by_hour[hours_until_midnight(@route, start)..]
   after_midnight = if next is some(morrow) and @date.plus_days(1) == morrow.date {
     weather_along(camps, 0, morrow)
   } else {
-    List<Weather?>.filled(camps.size, none)
+    List<HourMet?>.filled(camps.size, none)
   }
 
   later = Exposure.of(after_midnight)
@@ -72,8 +76,11 @@ pub fn Departures.verdict(self, start: time.Hour, next: read Day?, limits: Limit
 }
 
 // The weather for an hour at each of the camps in turn.
-fn weather_along(camps: [Text], first_hour: time.Hour, day: Day) -> List<Weather?> {
+fn weather_along(camps: [Text], first_hour: time.Hour, day: Day) -> List<HourMet?> {
   proved require first_hour + camps.size <= hours_per_day
 
-  List.filled_by(camps.size, step => day.weather_at(camps[step], first_hour + step))
+  List.filled_by(camps.size, step => {
+    weather = try day.weather_at(camps[step], first_hour + step)
+    HourMet { weather, is_at_summit: day.is_summit(camps[step]) }
+  })
 }

@@ -1,8 +1,9 @@
 import ./days { Camp }
+import ./weather { Weather }
 
-const limits = Limits { max_wind: 40, min_temperature: -30, max_snow: 2.0 }
+const limits = TeamLimits { max_wind: 40, summit_wind: 40, min_temperature: -30, max_snow: 2.0 }
 
-// Each row is a camp, an hour and its wind.
+// Each row is a camp, an hour and its wind. The first row's camp is the summit.
 fn day_of(date: Str, rows: [(Str, Int, Int)]) -> Day {
   var camps = Map<Text, Camp>()
   for (name, hour, wind) in rows {
@@ -58,4 +59,23 @@ test "a camp's name is matched exactly" {
   day = day_of("2027-05-20", [("S Col", 0, 10)])
   expect leaving("S Col:1", day).verdict(0, none, limits) == go(10)
   expect leaving(each("s col:1", "S  Col:1", "S:1"), day).verdict(0, none, limits) == :unknown
+}
+
+const stricter = TeamLimits { ..limits, summit_wind: 30 }
+
+test "only a push's hours at the summit have the summit's wind limit" {
+  day = day_of("2027-05-20", [("Top", 5, 30), ("Top", 6, 31), ("Col", 4, 40), ("Col", 5, 10)])
+  departures = leaving("Col:1,Top:1", day)
+  expect departures.verdict(4, none, stricter) == go(40)
+  expect departures.verdict(5, none, stricter) is :no(_)
+}
+
+test "after midnight, the summit is the next day's" {
+  departures = leaving("Col:2", day_of("2027-05-20", [("Top", 0, 10), ("Col", 23, 35)]))
+  expect departures.verdict(23, day_of("2027-05-21", [("Col", 0, 30)]), stricter) == go(35)
+  expect departures.verdict(23, day_of("2027-05-21", [("Col", 0, 31)]), stricter) is :no(_)
+
+  from_summit = leaving("Col:2", day_of("2027-05-20", [("Col", 23, 30)]))
+  next = day_of("2027-05-21", [("Top", 0, 10), ("Col", 0, 35)])
+  expect from_summit.verdict(23, next, stricter) == go(35)
 }

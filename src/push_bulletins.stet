@@ -27,10 +27,7 @@ pub spec fn PushBulletin.is_sound(
 ) -> Bool {
   @by_start.size == hours_per_day
     and (every start in 0..hours_per_day {
-      @by_start[start].is_right_for(
-        hours_met(route, start, day, next),
-        settings.limits.below_summit(),
-      )
+      @by_start[start].is_right_for(hours_met(route, start, day, next), settings.limits)
     })
     and divides(@periods, @by_start)
     and @entries.size == @periods.size
@@ -52,13 +49,14 @@ pub proof fn go_can_be_trusted(
 ) {
   require bulletin.is_sound(route, day, next, settings)
 
-  spec limits = settings.limits.below_summit()
+  spec limits = settings.limits
   spec hours = hours_met(route, start, day, next)
   spec is_safe = every hour in hours {
-    hour is some(actual)
-      and actual.wind <= limits.max_wind
-      and actual.temperature >= limits.min_temperature
-      and actual.snow <= limits.max_snow
+    hour is some(met)
+      and met.weather.wind <= limits.max_wind
+      and (not met.is_at_summit or met.weather.wind <= limits.summit_wind)
+      and met.weather.temperature >= limits.min_temperature
+      and met.weather.snow <= limits.max_snow
   }
 
   claim bulletin.periods.count(period => period.first <= start <= period.last) == 1
@@ -68,7 +66,7 @@ pub proof fn go_can_be_trusted(
 
   claim every period in bulletin.periods {
     if period.first <= start <= period.last and period.verdict is :go(shown) {
-      every hour in hours { hour is some(actual) and never_understates(shown, actual) }
+      every hour in hours { hour is some(met) and never_understates(shown, met.weather) }
     }
   }
 }
@@ -79,10 +77,8 @@ pub fn compose(departures: Departures, next: read Day?, settings: Settings) -> P
     result.is_sound(departures.route, departures.day, next, settings)
   }
 
-  by_start = List.filled_by(
-    hours_per_day,
-    start => departures.verdict(start, next, settings.limits.below_summit()),
-  )
+  by_start =
+    List.filled_by(hours_per_day, start => departures.verdict(start, next, settings.limits))
   periods = merge_starts(by_start)
   route = wording.route_text(departures.route.legs)
   entries = periods.map(period => Entry { camps: route, period: wording.push_period_text(period) })
