@@ -26,16 +26,18 @@ type Count = Int where it >= 1
 data Options {
   file: cli.FileOrDash?,  // the forecast, if it isn't on standard input
   max_wind: Wind,         // the strongest wind that the team accepts
+  summit_wind: Wind?,     // the strongest that it accepts at the summit, up to --max-wind
   min_temp: Temperature,  // the lowest temperature that the team accepts
   max_snow: Snowfall,     // the most snow in an hour that the team accepts
   chars: Count = 160,     // the most characters in a message
   messages: Count = 3,    // how many messages a day should fit in
   push: cli.AnyText?,     // say when to leave on this route, as in Col:3,Summit:9,Col:4
-}
+} where (summit_wind else max_wind) <= max_wind, "--summit-wind can't be above --max-wind"
 
 Options is cli.Cli {
   file as "FILE",
   max_wind as "--max-wind KPH",
+  summit_wind as "--summit-wind KPH",
   min_temp as "--min-temp CELSIUS",
   max_snow as "--max-snow CM",
   push as "--push ROUTE"
@@ -53,7 +55,7 @@ fn Options.settings(self) -> Settings {
   Settings {
     limits: TeamLimits {
       max_wind: @max_wind,
-      summit_wind: @max_wind,
+      summit_wind: @summit_wind else @max_wind,
       min_temperature: @min_temp,
       max_snow: @max_snow,
     },
@@ -148,6 +150,7 @@ fn run(options: Options) {
   // The limits are the ones on the command line.
   claim before print_day(_, settings) {
     settings.limits.max_wind == options.max_wind
+      and settings.limits.summit_wind == (options.summit_wind else options.max_wind)
       and settings.limits.min_temperature == options.min_temp
       and settings.limits.max_snow == options.max_snow
       and settings.max_chars == options.chars

@@ -795,3 +795,131 @@ test "wherever a forecast is cut off, each GO is true to the whole one" (seed: u
     }
   })
 }
+
+const breezy_morning = header + """
+  2027-05-20T06:00,Summit,8849,29,-25,0
+  2027-05-20T07:00,Summit,8849,30,-25,0
+  2027-05-20T08:00,Summit,8849,30.1,-25,0
+  2027-05-20T09:00,Summit,8849,32,-25,0
+  2027-05-20T06:00,Col,7906,29,-20,0
+  2027-05-20T07:00,Col,7906,30,-20,0
+  2027-05-20T08:00,Col,7906,31,-20,0
+  2027-05-20T09:00,Col,7906,35,-20,0
+
+  """
+
+test "--summit-wind splits and marks the summit's periods, and no other camp's" with scenarios {
+  with_tool(() => {
+    expect run_command("{limits} --summit-wind 30", input: breezy_morning) == CommandResult {
+      stdout: "20May 1/1 Summit: 06-08h 30kph -25C, 08-10h 32kph -25C !WIND; Col: 06-10h 35kph -20C\n",
+    }
+  })
+}
+
+// One camp's rows from 06:00 on, with these winds.
+fn morning_rows(camp: Str, altitude: Int, temperature: Int, winds: [Int]) -> Text {
+  var rows = ""
+  for at, wind in winds {
+    rows.add("2027-05-20T{(6 + at).zero_pad(2)}:00,{camp},{altitude},{wind},{temperature},0\n")
+  }
+
+  rows
+}
+
+test "a --summit-wind that equals --max-wind changes nothing" with scenarios {
+  winds = [39, 40, 41]
+  forecast =
+    header + morning_rows("Summit", 8849, -25, winds) + morning_rows("Col", 7906, -20, winds)
+  with_tool(() => {
+    expect run_command(limits + each("", " --summit-wind 40"), input: forecast) == CommandResult {
+      stdout: "20May 1/1 Summit: 06-08h 40kph -25C, 08-09h 41kph -25C !WIND; "
+        + "Col: 06-08h 40kph -20C, 08-09h 41kph -20C !WIND\n",
+    }
+  })
+}
+
+test "when room is short, the summit's hours merge across --max-wind but not --summit-wind"
+    with scenarios {
+  options = "{limits} --summit-wind 30 --chars 50 --messages 1"
+  with_tool(() => {
+    expect run_command(options, input: header + morning_rows("Summit", 8849, -25, [35, 45, 35]))
+      == CommandResult { stdout: "20May 1/1 Summit: 06-09h 45kph -25C !WIND\n" }
+
+    apart = run_command(options, input: header + morning_rows("Summit", 8849, -25, [30, 31, 30]))
+    expect apart.exit_code == 0 and apart.stderr.contains("takes 3 messages")
+    expect apart.stdout == """
+      20May 1/3 Summit: 06-07h 30kph -25C
+      20May 2/3 Summit: 07-08h 31kph -25C !WIND
+      20May 3/3 Summit: 08-09h 30kph -25C
+
+      """
+  })
+}
+
+test "--summit-wind is for each day's highest camp, and a tie goes by name" with scenarios {
+  forecast = header + """
+    2027-05-20T06:00,Col,7906,35,-20,0
+    2027-05-20T06:00,Top,8849,35,-25,0
+    2027-05-21T06:00,C3,7200,35,-15,0
+    2027-05-21T06:00,Col,7906,35,-20,0
+    2027-05-22T06:00,West,8000,35,-25,0
+    2027-05-22T06:00,East,8000,35,-25,0
+
+    """
+  printed = """
+    20May 1/1 Top: 06-07h 35kph -25C !WIND; Col: 06-07h 35kph -20C
+    21May 1/1 Col: 06-07h 35kph -20C !WIND; C3: 06-07h 35kph -15C
+    22May 1/1 East: 06-07h 35kph -25C !WIND; West: 06-07h 35kph -25C
+
+    """
+  with_tool(() => {
+    expect run_command("{limits} --summit-wind 30", input: forecast)
+      == CommandResult { stdout: printed }
+  })
+}
+
+test "--summit-wind may be 0, and leaves the summit's other limits as they are" with scenarios {
+  forecast = header + """
+    2027-05-20T06:00,Summit,8849,0,-30,2
+    2027-05-20T07:00,Summit,8849,0.1,-30.1,2.1
+    2027-05-20T06:00,Col,7906,40,-20,0
+    2027-05-20T07:00,Col,7906,40.1,-20,0
+
+    """
+  with_tool(() => {
+    expect run_command("{limits} --summit-wind 0", input: forecast) == CommandResult {
+      stdout: "20May 1/1 Summit: 06-07h 0kph -30C 2cm/h, 07-08h 1kph -31C 2.1cm/h !WIND !COLD !SNOW; "
+        + "Col: 06-07h 40kph -20C, 07-08h 41kph -20C !WIND\n",
+    }
+  })
+}
+
+test "a wrong --summit-wind exits with 2, is named and sends nothing" with scenarios {
+  with_tool(() => {
+    for value in [" 41", " 30.5", " -1", " 1000", " calm", "=", ""] {
+      for options in ["{limits} --summit-wind{value}", "--summit-wind{value} {limits}"] {
+        result = run_command(options, input: breezy_morning)
+        expect result.exit_code == 2 and result.stdout == ""
+        expect result.stderr.lines()[0].contains("--summit-wind")
+      }
+    }
+  })
+}
+
+test "the help gives --summit-wind" with scenarios {
+  with_tool(() => {
+    expect run_command("--help").stdout.contains("--summit-wind KPH")
+  })
+}
+
+test "no push is GO into a summit hour that --summit-wind marks" with scenarios {
+  printed = """
+    20May 1/1 Summit: 06-08h 30kph -25C, 08-10h 32kph -25C !WIND; Col: 06-10h 35kph -20C
+    20May PUSH 1/1 Summit 1h>Col 2h: leave 00:00-05:00 UNKNOWN, 06:00-07:00 GO 35kph -25C, 08:00-09:00 NO !WIND, 10:00-23:00 UNKNOWN
+
+    """
+  with_tool(() => {
+    expect run_command("{limits} --summit-wind 30 --push Summit:1,Col:2", input: breezy_morning)
+      == CommandResult { stdout: printed }
+  })
+}
