@@ -10,7 +10,15 @@ pub data Camp { name: Text, hours: [Figures?; 24] }
 // `date` is as a message shows it, and the camps are from the highest down.
 pub data Day { full_date: Text, date: Text, camps: List<Camp> }
 
-pub data Forecast { limits: Figures, days: List<Day>, csv: Text }
+// `summit_wind` is none if the option is left out.
+pub data Limits { general: Figures, summit_wind: Int? }
+
+// `place` counts from the summit down.
+pub fn Limits.at(self, place: Int) -> Figures {
+  if place == 0 and @summit_wind is some(wind) { Figures { ..@general, wind } } else { @general }
+}
+
+pub data Forecast { limits: Limits, days: List<Day>, csv: Text }
 
 const calendars: List<List<(Text, Text)>> = [
   [("2027-12-31", "31Dec"), ("2028-01-01", "1Jan")],
@@ -61,7 +69,14 @@ pub fn random_forecast(seed: u64, max_camps: Int, max_hours: Int) -> Forecast {
     days.push(Day { full_date: date, date: shown_date, camps })
   }
 
-  Forecast { limits, days, csv }
+  Forecast { limits: with_random_summit_wind(limits, edit rng), days, csv }
+}
+
+// It's mostly close enough to the general limit for the weather to cross both.
+pub fn with_random_summit_wind(general: Figures, edit rng: random.Rng) -> Limits {
+  if rng.below(3) == 0 { return Limits { general, summit_wind: none } }
+  less = pick(edit rng, [0, 1, 1, 2, 5, 10, rng.below(1000)])
+  Limits { general, summit_wind: max(general.wind - 100 * less, 0) }
 }
 
 pub fn pick(edit rng: random.Rng, choices: [Int]) -> Int { choices[rng.below(choices.size)] }
@@ -144,8 +159,10 @@ pub fn Forecast.first_rows(self, count: Int) -> Forecast {
 }
 
 pub fn Forecast.limit_options(self) -> Text {
-  "--max-wind {@limits.wind / 100} --min-temp {@limits.temperature / 100}"
-    + " --max-snow {@limits.snow / 100}.{@limits.snow % 100 / 10}"
+  general = @limits.general
+  "--max-wind {general.wind / 100} --min-temp {general.temperature / 100}"
+    + " --max-snow {general.snow / 100}.{general.snow % 100 / 10}"
+    + (@limits.summit_wind.map(wind => " --summit-wind {wind / 100}") else "")
 }
 
 pub fn Day.messages_in(self, printed: Str) -> List<Str> {
@@ -171,7 +188,7 @@ pub fn Forecast.check_messages(self, printed: Str, max_chars: Int, summit_error:
   }
 }
 
-fn check_band(band: Str, limits: Figures, summit_error: Figures?, edit unreported: List<Camp>) {
+fn check_band(band: Str, limits: Limits, summit_error: Figures?, edit unreported: List<Camp>) {
   (names, some(periods)) = band.cut_text(": ") else panic("no camps: {band}")
   places = names.split('+')
     .map(name => unreported.find_where(camp => camp.name == name) else panic("made up: {name}"))
@@ -196,7 +213,7 @@ fn check_band(band: Str, limits: Figures, summit_error: Figures?, edit unreporte
       }
     }
 
-    shown = check_period(words, covered, limits)
+    shown = check_period(words, covered, limits.at(places[0]))
     error = summit_error else continue
     factor = if places[0] == 0 { 1 } else { 3 }
     for actual in covered {

@@ -923,3 +923,26 @@ test "no push is GO into a summit hour that --summit-wind marks" with scenarios 
       == CommandResult { stdout: printed }
   })
 }
+
+test "any run is the same without --summit-wind as with it equal to --max-wind" (seed: u64)
+    with scenarios {
+  var rng = random.new(~seed), push = push_model.random_push(seed)
+  push.forecast.limits.summit_wind = none
+  options = "{push.forecast.limit_options()} --chars {40 + rng.below(160)} {push.option()}"
+  equal = "--summit-wind {push.forecast.limits.general.wind / 100}"
+  with_tool(() => {
+    expect run_command("{options} {equal}", input: push.forecast.csv)
+      == run_command(options, input: push.forecast.csv)
+  })
+}
+
+test "a forecast that's cut off before the summit's rows gives its limit to the next camp"
+    with scenarios {
+  options = "{limits} --summit-wind 30 --push Col:1"
+  cut = header + "2027-05-20T00:00,Col,7906,35,-20,0\n"
+  with_tool(() => {
+    expect run_command(options, input: cut + "2027-05-20T00:00,Summit,8849,20,-25,0\n").stdout
+      .contains("leave 00:00 GO 35kph -20C, ")
+    expect run_command(options, input: cut).stdout.contains("leave 00:00 NO !WIND, ")
+  })
+}

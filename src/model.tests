@@ -1,25 +1,25 @@
 // Tries the safe ways to merge a day, writes each one out, and counts its messages. It's written
 // from the README alone, and nothing here calls the program's code.
-import ./climber { Camp, Day, Figures, Forecast }
+import ./climber { Camp, Day, Figures, Forecast, Limits }
 
 // A band's names, and one of its periods.
 data Entry { names: Text, period: Text }
 
 // Tries every way, so the day has to be small. Returns none if no way fits in messages of this
 // size.
-pub fn fewest_messages(day: Day, limits: Figures, max_chars: Int) -> Int? {
+pub fn fewest_messages(day: Day, limits: Limits, max_chars: Int) -> Int? {
   layouts(day.camps, 0, limits)
     .filter_map(entries => message_count(day.date, entries, max_chars))
     .min()
 }
 
 // Every list of entries for the camps from `first` down.
-fn layouts(camps: [Camp], first: Int, limits: Figures) -> List<List<Entry>> {
+fn layouts(camps: [Camp], first: Int, limits: Limits) -> List<List<Entry>> {
   if first == camps.size { return [[]] }
   var found = List<List<Entry>>()
   for end in first + 1..=(if first == 0 { 1 } else { camps.size }) {
     below = layouts(camps, end, limits)
-    for entries in divisions(camps[first..end], 0, limits) {
+    for entries in divisions(camps[first..end], 0, limits.at(first)) {
       for rest in below { found.push(entries + rest) }
     }
   }
@@ -97,14 +97,15 @@ fn message_count(date: Str, entries: [Entry], max_chars: Int) -> Int? {
 
 // The same answer as `fewest_messages`, for a day that's too large to list its layouts. It tries
 // every band and every period, but of the ways to get to a camp and an hour, it keeps the shortest.
-pub fn fewest_by_shortest_starts(day: Day, limits: Figures, max_chars: Int) -> Int? {
+pub fn fewest_by_shortest_starts(day: Day, limits: Limits, max_chars: Int) -> Int? {
   for total in [9, 99, 999] {
     var before_camp = Map.of_pairs([(0, Written {})])
     for first in 0..day.camps.size {
       above = copy before_camp.get(first) else continue
       for end in first + 1..=(if first == 0 { 1 } else { day.camps.size }) {
         band = day.camps[first..end]
-        written = shortest_band(above, band, limits, day.date, total, max_chars) else continue
+        written =
+          shortest_band(above, band, limits.at(first), day.date, total, max_chars) else continue
         keep_shorter(edit before_camp, end, written)
       }
     }
@@ -149,13 +150,16 @@ fn keep_shorter(edit shortest: Map<Int, Written>, at: Int, written: Written) {
 
 // One of the ways, for a day that's too large to try them all: each camp by itself, with a new
 // period only where it has to have one.
-pub fn messages_by_hazard(day: Day, limits: Figures, max_chars: Int) -> Int? {
+pub fn messages_by_hazard(day: Day, limits: Limits, max_chars: Int) -> Int? {
   var entries = List<Entry>()
-  for camp in day.camps {
+  for place, camp in day.camps {
     var start = 0
     for end in 1..=24 {
-      if end < 24 and merged_entry([camp], start, end + 1, limits) is not none { continue }
-      if merged_entry([camp], start, end, limits) is some(entry) { entries.push(entry) }
+      if end < 24 and merged_entry([camp], start, end + 1, limits.at(place)) is not none {
+        continue
+      }
+
+      if merged_entry([camp], start, end, limits.at(place)) is some(entry) { entries.push(entry) }
       start = end
     }
   }
@@ -167,9 +171,9 @@ pub fn messages_by_hazard(day: Day, limits: Figures, max_chars: Int) -> Int? {
 pub fn longest_single_hour(forecast: Forecast) -> Int {
   var longest = 0
   for day in forecast.days {
-    for camp in day.camps {
+    for place, camp in day.camps {
       for hour in 0..24 {
-        entry = merged_entry([camp], hour, hour + 1, forecast.limits) else continue
+        entry = merged_entry([camp], hour, hour + 1, forecast.limits.at(place)) else continue
         longest = max(longest, "{day.date} 1/1 {entry.names}: {entry.period}".size)
       }
     }

@@ -1,11 +1,14 @@
 // Makes up pushes, and works out their messages with the whole forecast at hand. It's written from
-// the ticket's words alone, and nothing here calls the program's code.
+// the tickets' words and the notes' rules alone, and nothing here calls the program's code.
 import random
 import time
 import ./climber { Camp, Day, Figures, Forecast, number, pick }
 import ./model { marks }
 
 pub data Push { legs: List<(Text, Int)>, forecast: Forecast }
+
+// One hour of a push, and the limits where the team is then.
+data Hour { figures: Figures, limits: Figures }
 
 const names: List<Text> = ["Summit", "S Col", "C3", "c3"]
 const first_dates: List<Text> = ["2027-05-20", "2027-12-30", "2028-02-27", "2027-02-27"]
@@ -15,33 +18,35 @@ const first_dates: List<Text> = ["2027-05-20", "2027-12-30", "2028-02-27", "2027
 pub fn random_push(seed: u64) -> Push {
   var rng = random.new(seed), days = List<Day>()
   var csv = "time,camp,altitude_m,wind_kph,temp_c,snow_cm\n"
-  limits = Figures {
+  general = Figures {
     wind: 100 * pick(edit rng, [9, 40, 120]),
     temperature: 100 * pick(edit rng, [-30, -9, 2]),
     snow: 10 * pick(edit rng, [3, 20, 100]),
   }
 
+  limits = climber.with_random_summit_wind(general, edit rng)
   beyond_percent = pick(edit rng, [0, 1, 3, 20])
   missing_percent = pick(edit rng, [0, 0, 2, 30])
   var date = time.Date.parse(first_dates[rng.below(first_dates.size)]) else panic("that's a date")
   for _ in 0..1 + rng.below(4) {
-    var camps = List<Camp>()
-    for name in names {
+    var camps = List<Camp>(), from_top = names
+    rng.shuffle(edit from_top)
+    for name in from_top {
       if not camps.is_empty() and rng.below(10) == 0 { continue }
+      own = limits.at(camps.size)
       var camp = Camp { name, hours: [none; 24] }
       for hour in 0..24 {
         if hour != 12 and rng.below(100) < missing_percent { continue }
         camp.hours[hour] = Figures {
-          wind: limits.wind + excess(edit rng, beyond_percent, 900),
-          temperature: limits.temperature - excess(edit rng, beyond_percent, 900),
-          snow: limits.snow + excess(edit rng, beyond_percent, 30),
+          wind: max(own.wind + excess(edit rng, beyond_percent, 900), 0),
+          temperature: own.temperature - excess(edit rng, beyond_percent, 900),
+          snow: own.snow + excess(edit rng, beyond_percent, 30),
         }
       }
 
       camps.push(camp)
     }
 
-    rng.shuffle(edit camps)
     var lines = climber.csv_lines("{date}", camps, edit rng)
     rng.shuffle(edit lines)
     csv.add(lines.join(""))
@@ -70,27 +75,28 @@ pub fn Push.option(self) -> Text {
 }
 
 // Looks up each hour of the push by its own date and time.
-fn Push.hours_from(self, day: Day, start: Int) -> List<Figures?> {
+fn Push.hours_from(self, day: Day, start: Int) -> List<Hour?> {
   midnight = (time.Date.parse(day.full_date) else panic("that's a date")).start_of_day()
-  var met = List<Figures?>()
+  var met = List<Hour?>()
   for (name, hours) in @legs {
     for _ in 0..hours {
       now = midnight + 1h * (start + met.size)
-      met.push(@figures_at("{time.date(now)}", time.time_of_day(now).hour, name))
+      met.push(@hour_at("{time.date(now)}", time.time_of_day(now).hour, name))
     }
   }
 
   met
 }
 
-fn Push.figures_at(self, date: Str, hour: Int, name: Str) -> Figures? {
+fn Push.hour_at(self, date: Str, hour: Int, name: Str) -> Hour? {
   day = try @forecast.days.first_where(day => day.full_date == date)
-  (try day.camps.first_where(camp => camp.name == name)).hours[hour]
+  place = try day.camps.find_where(camp => camp.name == name)
+  Hour { figures: try day.camps[place].hours[hour], limits: @forecast.limits.at(place) }
 }
 
 fn Push.verdict(self, day: Day, start: Int) -> Text {
   met = @hours_from(day, start)
-  all_marks = met.filter_map(hour => marks(try hour, @forecast.limits)).join("")
+  all_marks = met.filter_map(hour => hour.map(known => marks(known.figures, known.limits))).join("")
   crossed = [" !WIND", " !COLD", " !SNOW"].filter(mark => all_marks.contains(mark))
   if not crossed.is_empty() { return "NO" + crossed.join("") }
   if met.has(none) { "UNKNOWN" } else { "GO" }
@@ -107,7 +113,7 @@ fn Push.periods(self, day: Day) -> List<Text> {
     if verdict == "GO" {
       var wind = 0, temperature = 99, tenths = 0
       for start in first..=last {
-        for figures in @hours_from(day, start).filter_map(hour => hour) {
+        for figures in @hours_from(day, start).filter_map(hour => hour?.figures) {
           wind = max(wind, figures.wind.ceil_div(100))
           temperature = min(temperature, figures.temperature.floor_div(100))
           tenths = max(tenths, figures.snow.ceil_div(10))
@@ -170,8 +176,9 @@ pub fn Push.check_each_go(self, printed: Str) {
       (whole, tenths) = (words.get(4) else "0").trim_suffix("cm/h").cut('.')
       for start in number(words[0][..5], ":00")..=number(words[0].last_bytes(5), ":00") {
         for hour in @hours_from(day, start) {
-          actual = hour else panic("{period} meets an hour that has no forecast")
-          expect marks(actual, @forecast.limits) == ""
+          met = hour else panic("{period} meets an hour that has no forecast")
+          actual = met.figures
+          expect marks(actual, met.limits) == ""
           expect actual.wind <= number(words[2], "kph") * 100
           expect actual.temperature >= number(words[3], "C") * 100
           expect actual.snow <= number(whole, "") * 100 + number(tenths else "0", "") * 10
