@@ -74,6 +74,33 @@ pub proof fn each_hour_is_told_once(
   reports_are_true(bulletin.bands, day.camps, settings.limits, bulletin.detail, camp, hour)
 }
 
+// Rules 13 and 14, from the words that a climber reads for one camp, in one hour.
+pub proof fn marks_follow_own_limits(
+  bulletin: Bulletin,
+  day: Day,
+  settings: Settings,
+  entry: Size,
+  camp: Size,
+  hour: time.Hour,
+) {
+  require bulletin.is_sound(day, settings), entry < bulletin.entries.size
+  require reports_in(bulletin.bands)[entry].covers(camp, hour)
+
+  spec limits = settings.limits
+  spec words = bulletin.entries[entry].period.bytes.parts(' ')
+  claim day.camps[camp].hours[hour] is some(actual)
+    and words.has("!WIND")
+      == (actual.wind > (if camp == 0 { limits.summit_wind } else { limits.max_wind }))
+    and words.has("!COLD") == (actual.temperature < limits.min_temperature)
+    and words.has("!SNOW") == (actual.snow > limits.max_snow)
+
+  spec report = reports_in(bulletin.bands)[entry]
+  each_hour_is_told_once(bulletin, day, settings, camp, hour)
+  each_hour_is_told_once(bulletin, day, settings, report.first, hour)
+  reports.summit_is_alone(bulletin.bands, day.camps, limits, bulletin.detail)
+  wording.period_reads_back(report.period, limits.at(report.first))
+}
+
 // Each hour at each camp would fit in a message of its own, even as the last of them.
 pub spec fn fits_hour_by_hour(day: Day, settings: Settings) -> Bool {
   count = day.camps.sum(camp => camp.forecast_hours())

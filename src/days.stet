@@ -32,6 +32,14 @@ pub proof fn weather_is_its_rows(day: Day, rows: [Row], name: Str, hour: time.Ho
   }
 }
 
+// A camp is the summit just when no other is higher, or as high and earlier by name.
+pub proof fn summit_is_highest(day: Day, rows: [Row], row: Row) {
+  require day.is_made_of(rows), any other in rows { identical(other, row) }
+  claim day.is_summit(row.camp) == every other in rows {
+    other.altitude < row.altitude or other.altitude == row.altitude and other.camp >= row.camp
+  }
+}
+
 // The day has each of the rows at its own camp and hour, and nothing else.
 pub spec fn Day.is_made_of(self, rows: [Row]) -> Bool {
   (every row in rows {
@@ -40,7 +48,9 @@ pub spec fn Day.is_made_of(self, rows: [Row]) -> Bool {
     and (every camp in @camps { camp.comes_from(rows) })
     and every at, camp in @camps {
       every lower in at + 1..@camps.size {
-        camp.name != @camps[lower].name and camp.altitude >= @camps[lower].altitude
+        camp.name != @camps[lower].name
+          and camp.altitude >= @camps[lower].altitude
+          and (camp.altitude > @camps[lower].altitude or camp.name < @camps[lower].name)
       }
     }
 }

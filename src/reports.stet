@@ -92,6 +92,16 @@ pub proof fn reports_are_true(
   }
 }
 
+// So all of a report's camps have the same limits.
+pub proof fn summit_is_alone(bands: [Band], camps: [Camp], limits: TeamLimits, detail: Detail) {
+  require every band in bands { band.is_true_to(camps, limits, detail) }
+  claim every report in reports_in(bands) { report.first > 0 or report.end == 1 }
+
+  if bands.size > 0 {
+    summit_is_alone(bands[..bands.size - 1], camps, limits, detail)
+  }
+}
+
 // With nothing merged, there's a report for each forecast hour, with that hour's own figures.
 pub proof fn unmerged_reports(bands: [Band], camps: [Camp]) {
   require bands.size <= camps.size
