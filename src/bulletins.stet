@@ -96,7 +96,6 @@ pub proof fn marks_follow_own_limits(
 
   spec report = reports_in(bulletin.bands)[entry]
   each_hour_is_told_once(bulletin, day, settings, camp, hour)
-  each_hour_is_told_once(bulletin, day, settings, report.first, hour)
   reports.summit_is_alone(bulletin.bands, day.camps, limits, bulletin.detail)
   wording.period_reads_back(report.period, limits.at(report.first))
 }

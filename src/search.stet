@@ -76,6 +76,7 @@ fn best_bands(camps: [Camp], limits: TeamLimits, detail: Detail, page: Page) -> 
     tolerance = detail.tolerance(first)
     var hours = hours_at(camps[first]), end: Size = first + 1, names_size = camps[first].name.size
     while names_size <= page.max_chars {
+      // Each band that's been kept is true to its camps.
       invariant are_last_bands(last_bands, camps, limits, detail)
       invariant first < end <= camps.size and (first > 0 or end == 1)
       invariant every at in first..end { includes(hours, camps[at]) }
