@@ -46,6 +46,21 @@ check_pushes() {
   grep -v '^[^ ]* PUSH ' with_pushes | cmp - messages
 }
 
+# Checks that each period has !WIND just when it's beyond its own camp's limit. $1 is the summit,
+# and $2 is its limit.
+check_wind_marks() {
+  awk -v summit="$1:" -v summit_wind="$2" '
+    {
+      for (i = 3; i <= NF; i++) {
+        if ($i ~ /:$/) limit = $i == summit ? summit_wind : 40
+        if ($i !~ /kph$/) continue
+        mark = $(i + 2) ~ /cm\/h/ ? $(i + 3) : $(i + 2)
+        if (($i + 0 > limit) != (mark ~ /^!WIND/)) { print "wrong mark: " $0; exit 1 }
+      }
+    }
+  ' messages
+}
+
 condense "$examples/everest.csv" > messages
 diff "$examples/everest.txt" messages
 
@@ -64,6 +79,17 @@ check_messages $((4000 * 24))
 # The lowest camp is the last to be found.
 forecast 1 4000 | condense --push C0:3,C3999:17,C0:4 > with_pushes 2> warnings
 check_pushes 24
+
+for size in "3650 6" "1 4000"; do
+  set -- $size
+  summit=C$(($2 - 1))
+  forecast "$1" "$2" | condense --summit-wind 30 > messages 2> warnings
+  check_messages $(($1 * $2 * 24))
+  check_wind_marks "$summit" 30
+
+  forecast "$1" "$2" | condense --summit-wind 30 --push "C0:1,$summit:2" > with_pushes 2> warnings
+  check_pushes $(($1 * 24))
+done
 
 # Inside these limits any camps may merge, which gives the search for fewer messages the most to try.
 forecast 1 4000 | "$PROGRAM" --max-wind 90 --min-temp -50 --max-snow 9 > messages 2> warnings
