@@ -23,6 +23,15 @@ That turns 144 rows for six camps into three messages, one to a line:
 - `!WIND`, `!COLD` and `!SNOW` mean that every hour of the period is beyond that limit. Without the
   word, every hour is inside it.
 
+## A wind limit for the summit
+`--summit-wind` gives the summit a wind limit of its own, and every other camp keeps `--max-wind`.
+With `--max-wind 40 --summit-wind 30`, 32 km/h is marked at the summit, and 35 isn't at Col:
+
+    20May 1/1 Summit: 06-08h 30kph -25C, 08-10h 32kph -25C !WIND; Col: 06-10h 35kph -20C
+
+The summit is each day's highest camp, whatever it's called, and a tie goes by name. Messages don't
+say what the limits are.
+
 ## When to leave for the summit
     tmp/main --max-wind 40 --min-temp -30 --max-snow 2 --messages 1 --push Col:3,Summit:9,Col:4 examples/push.csv
 
@@ -40,6 +49,8 @@ are followed by its push messages, which give a verdict for each start from 00:0
 - `GO` means that every hour of the push has a forecast, at that leg's camp, inside all the limits.
   Leaving at 19:00 on 20 May, the team is in Col's weather until 22:00, in Summit's through midnight
   until 07:00 on 21 May, and in Col's again until 11:00. The summit's storm at 19:00 doesn't count.
+- `--summit-wind` holds for a push's hours at the summit, and `--max-wind` for the rest. With
+  `--summit-wind 30`, every start above is `NO !WIND`.
 - `38kph -29C 0.5cm/h` is the worst that any of the period's starts meets. Here the heaviest snow
   falls at Col at 11:00 on 21 May, so only the later starts meet it.
 - `NO !WIND` means that the push meets an hour beyond that limit. Each limit that it's known to
@@ -72,6 +83,7 @@ is still sent.
 | Option | Meaning |
 |-|-|
 | `--max-wind KPH`, `--min-temp CELSIUS`, `--max-snow CM` | The team's limits, all required. Snow is for one hour. A figure that equals its limit is inside it. |
+| `--summit-wind KPH` | The strongest wind that the team accepts at the summit: a whole number from 0 up to `--max-wind`, which is the default. |
 | `--chars N` | The most characters in a message, 160 by default. |
 | `--messages N` | How many messages a day should fit in, 3 by default. More leaves room for more detail. Push messages don't count. |
 | `--push ROUTE` | Say when to leave on this route. Each leg is a camp's name and whole hours, at least 1, with at most 24 in all. |
@@ -97,8 +109,8 @@ From a row to a day:
 - A row whose altitude is outside 0 to 9000 is bad, and one inside is never called out of range.
 - In a run that succeeds, every line goes to the CSV reader as it was read, every row that it finds
   is gathered, and each day is printed once. No row is made up.
-- A day has each of its rows at that row's camp and hour, and nothing else. The highest camp is
-  first.
+- A day has each of its rows at that row's camp and hour, and nothing else. The summit is the
+  highest camp, and of two that tie, the first by name.
 - A row that was parsed is refused just when it goes back a day, repeats a camp's hour or changes
   a camp's altitude.
 - A line that's found to have no newline is a bad row. Finding that out is only tested.
@@ -110,6 +122,9 @@ From a day to its own printed lines, with the limits and `--chars` that were giv
 - A period's figures never understate the wind, the cold or the snow of any of its hours.
 - All of a period's hours are on the same side of each limit as its figures.
 - The summit is never merged with another camp.
+- A summit period has `!WIND` just when its hours are beyond `--summit-wind`, or `--max-wind` without
+  it. Any other camp's has it just when they're beyond `--max-wind`. `!COLD` and `!SNOW` go by the
+  same limits at every camp.
 - Each line is exactly its date, its number and the total, and then whole periods, each after its
   own camps' names. Each period is in exactly one line.
 - A period's words read back as its own hours and figures, with a `!` mark just when it's beyond
@@ -124,7 +139,8 @@ From a route's legs and the days to the push lines, with the same limits and `--
   that leg's hours, and after midnight meets the next calendar day or nothing.
 - Each of a day's 24 starts is in exactly one period. It's `GO` just when every hour that it meets
   has a forecast inside all the limits. It's `NO` just when one is beyond a limit, with the marks of
-  just those limits.
+  just those limits. The wind limit is the summit's just in the hours when the leg's camp is that
+  day's summit.
 - A `GO`'s figures are the worst wind, cold and snow that any of its starts meets.
 - Consecutive starts with the same verdict and marks are in one period.
 - No push message is longer than `--chars`. Each is exactly its date, `PUSH`, its number and the
@@ -137,7 +153,8 @@ From a route's legs and the days to the push lines, with the same limits and `--
 ## What's only tested
 - Splitting the CSV into rows and named cells, and reading the command line, the route, the times
   and the names. That includes refusing stray quotes that would hide a row, and which line an error
-  names.
+  names, and refusing a wrong `--summit-wind`.
+- That a run's whole output is the same without `--summit-wind` as with it equal to `--max-wind`.
 - That a forecast that's cut off never gives a milder figure for an hour than the whole one had.
   Generated forecasts are cut after each byte of a row, with any column last.
 - That each `GO` from a forecast that's cut off is true to the whole one. Generated forecasts are cut
@@ -163,7 +180,8 @@ From a route's legs and the days to the push lines, with the same limits and `--
   next begins.
 - Memory: 10,000 days take at most 1 MB more than 30 do, even with `--push`, and a line with no end
   at most 10 MB more. That script needs GNU time.
-- Large input: ten years at six camps, and one day at 4,000, with and without `--push`.
+- Large input: ten years at six camps, and one day at 4,000, with and without `--push` and
+  `--summit-wind`.
 
 ## What's checked as it runs
 When the search for fewer messages is used, the program panics, before it prints that day, if a plan
