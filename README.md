@@ -100,21 +100,26 @@ or a `--chars` too small for the day however it's merged, or for one of a push's
 if output was lost.
 
 ## What's proved
-The proofs start from a row's cells, once each figure has been parsed to the nearest float. They end
-at the bytes that are written to standard output. They're about runs that end without a panic.
+The proofs start from a row's cells, once its time has been read and its figures have been read to
+about 15 digits. They end at the printed messages, and are about runs that end without a panic. They
+all take "day" and "summit" in these senses:
+- A day is the rows that were read before a later date or the end of the input. Nothing proves that
+  those are all of its rows. If more come later, the run fails, but the day has been printed.
+- The summit is the day's highest camp by `altitude_m`, and of two that tie, the first by name. If
+  that isn't the team's summit, the team's is judged by `--max-wind`, in pushes too.
 
 From a row to a day:
 - Each figure is taken from its own column, and rounded to the next step toward worse weather. That
   never moves it across a limit, and the rounding refuses no figure that's in range.
 - A row whose altitude is outside 0 to 9000 is bad, and one inside is never called out of range.
-- In a run that succeeds, every line goes to the CSV reader as it was read, every row that it finds
-  is gathered, and each day is printed once. No row is made up.
-- A day has each of its rows at that row's camp and hour, and nothing else. The summit is the
-  highest camp, and of two that tie, the first by name.
-- A row that was parsed is refused just when it goes back a day, repeats a camp's hour or changes
-  a camp's altitude.
+- In a run that succeeds, no row is skipped or made up, and each day is printed once. Splitting the
+  text into rows is only tested.
+- A day has each of its rows at that row's camp and hour, and nothing else.
+- Once its cells are accepted, a row is refused just when it goes back a day, repeats a camp's hour
+  or gives a camp a second altitude on the same day. That good cells are accepted is only tested.
 - A line that's found to have no newline is a bad row. Finding that out is only tested.
-- Once a row is found to be bad or a read fails, no more is printed, and the exit code isn't 0.
+- Once a row is found to be bad or a read fails, no more messages are printed, and the exit code
+  isn't 0.
 
 From a day to its own printed lines, with the limits and `--chars` that were given:
 - No message is longer than `--chars`.
@@ -127,28 +132,28 @@ From a day to its own printed lines, with the limits and `--chars` that were giv
   same limits at every camp.
 - Each line is exactly its date, its number and the total, and then whole periods, each after its
   own camps' names. Each period is in exactly one line.
-- A period's words read back as its own hours and figures, with a `!` mark just when it's beyond
-  that limit.
-- A day isn't refused if each of its hours at each camp would fit in a message of its own. That
-  allows for the longest heading that it would then have, such as `20May 144/144`.
+- A period is printed with its own hours and figures.
+- A day isn't refused if each of its hours at each camp would fit in a message of its own, even
+  under the last such message's heading, such as `20May 144/144`.
 - A day's messages go out in one write, and nothing is printed for a day that's refused.
-- A day gets a warning just when it has more messages than `--messages`.
+- A day gets the warning about `--messages` just when it has more messages than that.
 
 From a route's legs and the days to the push lines, with the same limits and `--chars`:
-- Legs are accepted just when they take from 1 to 24 hours in all. A push meets each leg's camp for
-  that leg's hours, and after midnight meets the next calendar day or nothing.
-- Each of a day's 24 starts is in exactly one period. It's `GO` just when every hour that it meets
-  has a forecast inside all the limits. It's `NO` just when one is beyond a limit, with the marks of
-  just those limits. The wind limit is the summit's just in the hours when the leg's camp is that
-  day's summit.
+- Legs are accepted just when they take from 1 to 24 hours in all.
+- Each hour of a push is judged by the forecast for that leg's camp. After midnight that's the next
+  calendar day's, and never a later day's.
+- Each of a day's 24 starts is in exactly one period. It's `GO` just when every hour of the push has
+  a forecast inside all the limits. It's `NO` just when an hour is beyond a limit, and is marked with
+  each limit that's crossed and no other.
+- `--summit-wind` holds in a push's hours at that day's summit, and `--max-wind` in the rest.
 - A `GO`'s figures are the worst wind, cold and snow that any of its starts meets.
 - Consecutive starts with the same verdict and marks are in one period.
 - No push message is longer than `--chars`. Each is exactly its date, `PUSH`, its number and the
   total, the route, `leave` and whole periods. Each period is in exactly one message.
 - In a run that succeeds, each day's push messages are printed once, after its own and before the
   next day's. Without `--push` there are none.
-- They're only printed once the next day is complete or the input has ended. They go out in one
-  write, and none does if they're refused.
+- A day's push messages wait until the forecast's next day has been read, or the input has ended.
+  They go out in one write, and none is printed if they're refused.
 
 ## What's only tested
 - Splitting the CSV into rows and named cells, and reading the command line, the route, the times
