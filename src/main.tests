@@ -946,3 +946,61 @@ test "a forecast that's cut off before the summit's rows gives its limit to the 
     expect run_command(options, input: cut).stdout.contains("leave 00:00 NO !WIND, ")
   })
 }
+
+fn summit_notice(date: Str, camp: Str) -> Text {
+  "peakcast: {date}: the summit is \"{camp}\", the highest camp, so --summit-wind holds there\n"
+}
+
+test "the adviser is told when another camp is taken for the summit" with scenarios {
+  forecast = header + morning_rows("Summit", 0, -20, [35]) + morning_rows("Col", 7906, -20, [20])
+  printed = """
+    20May 1/1 Col: 06-07h 20kph -20C; Summit: 06-07h 35kph -20C
+    20May PUSH 1/1 Summit 1h: leave 00:00-05:00 UNKNOWN, 06:00 GO 35kph -20C, 07:00-23:00 UNKNOWN
+
+    """
+  with_tool(() => {
+    expect run_command("{limits} --summit-wind 30 --push Summit:1", input: forecast)
+      == CommandResult { stdout: printed, stderr: summit_notice("2027-05-20", "Col") }
+  })
+}
+
+test "the adviser is told again when the summit changes overnight" with scenarios {
+  forecast = header + """
+    2027-05-20T06:00,Summit,8849,35,-20,0
+    2027-05-20T06:00,Col,7906,35,-20,0
+    2027-05-21T06:00,Summit,0,35,-20,0
+    2027-05-21T06:00,Col,7906,35,-20,0
+
+    """
+  with_tool(() => {
+    expect run_command("{limits} --summit-wind 30", input: forecast) == CommandResult {
+      stdout: "20May 1/1 Summit: 06-07h 35kph -20C !WIND; Col: 06-07h 35kph -20C\n"
+        + "21May 1/1 Col: 06-07h 35kph -20C !WIND; Summit: 06-07h 35kph -20C\n",
+      stderr: summit_notice("2027-05-20", "Summit") + summit_notice("2027-05-21", "Col"),
+    }
+  })
+}
+
+test "a summit that stays the same is named once, and has its limit on both sides of midnight"
+    with scenarios {
+  forecast = header + """
+    2027-05-20T22:00,Col,7906,35,-20,0
+    2027-05-20T23:00,Col,7906,35,-20,0
+    2027-05-20T23:00,Summit,8849,28,-25,0
+    2027-05-21T00:00,Summit,8849,30,-25,0
+    2027-05-21T01:00,Summit,8849,31,-25,0
+    2027-05-21T00:00,Col,7906,20,-20,0
+
+    """
+  printed = """
+    20May 1/1 Summit: 23-24h 28kph -25C; Col: 22-24h 35kph -20C
+    20May PUSH 1/1 Col 1h>Summit 2h: leave 00:00-21:00 UNKNOWN, 22:00 GO 35kph -25C, 23:00 NO !WIND
+    21May 1/1 Summit: 00-01h 30kph -25C, 01-02h 31kph -25C !WIND; Col: 00-01h 20kph -20C
+    21May PUSH 1/1 Col 1h>Summit 2h: leave 00:00 NO !WIND, 01:00-23:00 UNKNOWN
+
+    """
+  with_tool(() => {
+    expect run_command("{limits} --summit-wind 30 --push Col:1,Summit:2", input: forecast)
+      == CommandResult { stdout: printed, stderr: summit_notice("2027-05-20", "Summit") }
+  })
+}
