@@ -87,6 +87,25 @@ spec fn has_no_bad_row() -> Bool {
     and DayGatherer.add never failed
 }
 
+// The adviser has been given a line that names this camp as the summit.
+spec fn was_named_as_summit(camp: Str) -> Bool {
+  any Stderr.write(line) returned :done {
+    line.ends_with(
+      ": the summit is \"" + camp + "\", the highest camp, so --summit-wind holds there\n"
+    )
+  }
+}
+
+// If the day that was printed last had a stricter wind limit at its summit, the adviser knows
+// where.
+spec fn knows_latest_summit(options: Options) -> Bool {
+  (options.summit_wind else options.max_wind) == options.max_wind
+    or print_day never called
+    or last print_day(day, _) returned _
+      and day.camps.first() is some(summit)
+      and was_named_as_summit(summit.name)
+}
+
 fn run(options: Options) {
   // Nothing is printed once a row is found to be bad or can't be read, and such a run doesn't
   // succeed.
@@ -156,6 +175,10 @@ fn run(options: Options) {
       and settings.max_chars == options.chars
       and settings.wanted_messages == options.messages
   }
+
+  // No camp gets a stricter wind limit than the others without the adviser being told.
+  claim before print_day(_, _) { knows_latest_summit(options) }
+  claim if succeeds { knows_latest_summit(options) }
 
   // Push messages are for the day that was printed last, with its settings and the given route.
   claim before print_pushes(departures, _, settings) {

@@ -1004,3 +1004,24 @@ test "a summit that stays the same is named once, and has its limit on both side
       == CommandResult { stdout: printed, stderr: summit_notice("2027-05-20", "Summit") }
   })
 }
+
+// What the adviser has to be told after the forecast's day at this position, if anything.
+fn notice_after(forecast: climber.Forecast, at: Int) -> Text {
+  day = forecast.days[at]
+  summit = day.camps[0].name
+  is_stricter = forecast.limits.at(0).wind < forecast.limits.general.wind
+  is_new = at == 0 or forecast.days[at - 1].camps[0].name != summit
+  if is_stricter and is_new { summit_notice(day.full_date, summit) } else { "" }
+}
+
+// These forecasts have a few camps in a new order each day, so a summit may stay, change or return.
+test "a stricter summit is named on the first day, and whenever it changes" (seed: u64)
+    with scenarios {
+  forecast = push_model.random_push(seed).forecast
+  with_tool(() => {
+    result = run_command("{forecast.limit_options()} --messages 99", input: forecast.csv)
+    expect result.exit_code == 0
+    expect result.stderr
+      == List.filled_by(forecast.days.size, at => notice_after(forecast, at)).join("")
+  })
+}
