@@ -1,9 +1,9 @@
 # Notes
 
 ## Open questions
-- Should `--summit-wind` also decide a push's verdicts? Its ticket speaks only of the summit's periods,
-  and says that nothing else changes. But rule 11 has a `GO` inside all our limits, and otherwise we'd
-  say `GO` into a summit hour that's marked `!WIND`. So for now it does, in the hours at the summit.
+- Should a run fail if the line that names the summit can't be written, as when standard error is a
+  full disk? Its ticket says that exit codes stay the same, but also rule 16, and there the two clash.
+  For now rule 16 wins: the run stops after that day's own messages, and exits with 3.
 
 ## Rules that must always hold
 Rules 2, 4, 6, 8 and 13 are about a day's own messages, and 11 and 12 about its push messages.
@@ -29,6 +29,7 @@ Rules 2, 4, 6, 8 and 13 are about a day's own messages, and 11 and 12 about its 
 13. A summit period has `!WIND` just when its hours are beyond the summit's wind limit.
 14. No other camp's wind is judged by the summit's limit.
 15. Leaving out `--summit-wind` gives the same answers as setting it to `--max-wind`.
+16. In a run that succeeds, the adviser is told of every camp that gets a stricter summit limit.
 
 ## Other rules
 - Wind is rounded up to a whole km/h, temperature down to a whole degree, and snow up to 0.1 cm, from
@@ -79,4 +80,5 @@ Rules 2, 4, 6, 8 and 13 are about a day's own messages, and 11 and 12 about its 
   push is too short to reach it.
 - A day's push messages are printed before the next day's own are tried. So if they can't fit, the
   next day isn't printed, and if the next day can't fit, they've still been printed.
-- The warning about a route's camp that has no rows comes when that day's own messages are printed.
+- After a day's own messages come its warning about `--messages`, the line that names its summit, and
+  its warnings about a route's camps that have no rows, in that order.

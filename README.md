@@ -29,8 +29,17 @@ With `--max-wind 40 --summit-wind 30`, 32 km/h is marked at the summit, and 35 i
 
     20May 1/1 Summit: 06-08h 30kph -25C, 08-10h 32kph -25C !WIND; Col: 06-10h 35kph -20C
 
-The summit is each day's highest camp, whatever it's called, and a tie goes by name. Messages don't
-say what the limits are.
+Messages don't say what the limits are.
+
+The summit is each day's highest camp, whatever it's called, and a tie goes by name. **The program
+can't know which summit is the team's, so the adviser has to read this line** on standard error:
+
+    peakcast: 2027-05-20: the summit is "Col", the highest camp, so --summit-wind holds there
+
+If it names another camp, the team's summit is judged by `--max-wind`, and a `GO` may be false. That
+happens if its altitude is wrong, or if the forecast has Everest and the team is climbing Lhotse.
+When `--summit-wind` is below `--max-wind`, the line follows the first day's own messages, and those
+of each day whose summit has another name than on the forecast's previous day.
 
 ## When to leave for the summit
     tmp/main --max-wind 40 --min-temp -30 --max-snow 2 --messages 1 --push Col:3,Summit:9,Col:4 examples/push.csv
@@ -97,7 +106,7 @@ with a warning. The search's time grows with the camps times the camps that a me
 
 It exits with 1 for a mistake in the forecast, with 2 for a wrong option, a file that can't be read
 or a `--chars` too small for the day however it's merged, or for one of a push's periods, and with 3
-if output was lost.
+if a message or the line that names the summit was lost.
 
 ## What's proved
 The proofs start from a row's cells, once its time has been read and its figures have been read to
@@ -137,6 +146,8 @@ From a day to its own printed lines, with the limits and `--chars` that were giv
   under the last such message's heading, such as `20May 144/144`.
 - A day's messages go out in one write, and nothing is printed for a day that's refused.
 - A day gets the warning about `--messages` just when it has more messages than that.
+- If `--summit-wind` is below `--max-wind`, a line has named each day's summit before the next day is
+  printed or the run succeeds. Its date, and which days have one, are only tested.
 
 From a route's legs and the days to the push lines, with the same limits and `--chars`:
 - Legs are accepted just when they take from 1 to 24 hours in all.

@@ -211,6 +211,7 @@ fn run(options: Options) {
   settings = options.settings()
   route = options.route()
   var reader = RowReader.new(), gatherer = DayGatherer.new(), waiting: Departures? = none
+  var last_summit: Text? = none
   {
     var input = io.reader_or_stdin(options.file?.path())
     loop {
@@ -225,11 +226,14 @@ fn run(options: Options) {
         print_pushes.calls.size == 0 and (route is none or print_day.calls.size == 0)
       }
 
+      invariant knows_latest_summit(options)
+      invariant if last_summit is some(name) { was_named_as_summit(name) }
+
       start = input.position()
       line = input.read_line(max_line_bytes) else break
       has_newline = had_newline(line, input.position() - start)
       if reader.add_line(line, has_newline) is some(row) and gatherer.add(row) is some(day) {
-        finish_day(day, edit waiting, route, settings)
+        finish_day(day, edit waiting, edit last_summit, route, settings)
       }
     }
 
@@ -255,15 +259,22 @@ fn run(options: Options) {
 
   last_day = gatherer.finish()
     else fail Failure { fault: :forecast, message: "the forecast has no rows" }
-  finish_day(last_day, edit waiting, route, settings)
+  finish_day(last_day, edit waiting, edit last_summit, route, settings)
   if waiting is some(departures) { print_pushes(departures, none, settings) }
 }
 
 // Prints the push messages that were waiting for this day, and then the day's own. Its starts are
 // left waiting in their turn.
-fn finish_day(day: Day, edit waiting: Departures?, route: Route?, settings: Settings) {
+fn finish_day(
+  day: Day,
+  edit waiting: Departures?,
+  edit last_summit: Text?,
+  route: Route?,
+  settings: Settings,
+) {
   if waiting is some(departures) { print_pushes(departures, day, settings) }
   print_day(day, settings)
+  if settings.limits.summit_wind < settings.limits.max_wind { name_summit(day, edit last_summit) }
   planned = route else return
   for camp in planned.camps_missing_from(day) {
     io.print_error(
@@ -272,6 +283,22 @@ fn finish_day(day: Day, edit waiting: Departures?, route: Route?, settings: Sett
   }
 
   waiting = Departures.new(planned, day)
+}
+
+// The forecast can't say which summit is the team's, so the adviser has to check each new one.
+// Unlike a warning, this line mustn't be lost unnoticed.
+fn name_summit(day: Day, edit last_summit: Text?) {
+  summit = day.camps[0].name
+  if last_summit == summit { return }
+  line = "peakcast: {day.date}: the summit is \"{summit}\", the highest camp, so --summit-wind holds there\n"
+  if Stderr.write(line) is not :done {
+    fail Failure {
+      fault: :output,
+      message: "the line that names the summit for {day.date} was lost",
+    }
+  }
+
+  last_summit = summit
 }
 
 spec fn as_lines(messages: [Message]) -> [u8] { messages.flat_map(message => message.text + "\n") }

@@ -81,7 +81,8 @@ test "each message, read alone, is true to the forecast" (seed: u64, spare: Spar
     forecast.check_messages(result.stdout, chars)
 
     // Each day that takes too many messages gets one warning.
-    expect result.stderr.lines().size == result.stdout.count(" {wanted + 1}/")
+    expect result.stderr.lines().size
+      == result.stdout.count(" {wanted + 1}/") + notices_for(forecast).lines().size
     for day in forecast.days {
       plain = model.messages_by_hazard(day, forecast.limits, chars) else continue
       expect day.messages_in(result.stdout).size <= max(plain, wanted)
@@ -94,7 +95,7 @@ test "with messages to spare, the summit is followed three times as closely" (se
   forecast = climber.random_forecast(seed, max_camps: 7, max_hours: 24)
   with_tool(() => {
     result = run_command("{forecast.limit_options()} --messages 168", input: forecast.csv)
-    expect result.exit_code == 0 and result.stderr == ""
+    expect result.exit_code == 0 and result.stderr == notices_for(forecast)
     forecast.check_messages(result.stdout, 160, summit_error: climber.Figures {
       wind: 300,
       temperature: 100,
@@ -432,7 +433,8 @@ test "wherever a forecast is cut off, what's sent is true to the whole one" (see
 
       ended.check_messages(result.stdout, 160)
       problem = if cut.ends_with("\n") { "a quote isn't closed" } else { cut_short }
-      expect result == refusal(1, "line {1 + before.count("\n")}: {problem}", result.stdout)
+      refused = refusal(1, "line {1 + before.count("\n")}: {problem}", result.stdout)
+      expect result == CommandResult { ..refused, stderr: notices_for(ended) + refused.stderr }
     }
 
     // A cut between rows can't be told from a short forecast.
@@ -749,8 +751,9 @@ test "with --push, a day's own messages are as without it, and the model's follo
 
     var expected = CommandResult {}
     result = run_command("{options} {push.option()}", input: push.forecast.csv)
-    for day in days {
+    for at, day in days {
       expected.stdout.add(day.messages_in(plain.stdout).join("\n") + "\n")
+      expected.stderr.add(notice_after(push.forecast, at))
       for camp in push.missing_camps(day) { expected.stderr.add(missing_camp(day.full_date, camp)) }
       messages = push.messages(day, chars) else {
         error = result.stderr.lines().last() else panic("there's no error")
@@ -812,6 +815,7 @@ test "--summit-wind splits and marks the summit's periods, and no other camp's" 
   with_tool(() => {
     expect run_command("{limits} --summit-wind 30", input: breezy_morning) == CommandResult {
       stdout: "20May 1/1 Summit: 06-08h 30kph -25C, 08-10h 32kph -25C !WIND; Col: 06-10h 35kph -20C\n",
+      stderr: summit_notice("2027-05-20", "Summit"),
     }
   })
 }
@@ -843,7 +847,10 @@ test "when room is short, the summit's hours merge across --max-wind but not --s
   options = "{limits} --summit-wind 30 --chars 50 --messages 1"
   with_tool(() => {
     expect run_command(options, input: header + morning_rows("Summit", 8849, -25, [35, 45, 35]))
-      == CommandResult { stdout: "20May 1/1 Summit: 06-09h 45kph -25C !WIND\n" }
+      == CommandResult {
+        stdout: "20May 1/1 Summit: 06-09h 45kph -25C !WIND\n",
+        stderr: summit_notice("2027-05-20", "Summit"),
+      }
 
     apart = run_command(options, input: header + morning_rows("Summit", 8849, -25, [30, 31, 30]))
     expect apart.exit_code == 0 and apart.stderr.contains("takes 3 messages")
@@ -873,8 +880,12 @@ test "--summit-wind is for each day's highest camp, and a tie goes by name" with
 
     """
   with_tool(() => {
-    expect run_command("{limits} --summit-wind 30", input: forecast)
-      == CommandResult { stdout: printed }
+    expect run_command("{limits} --summit-wind 30", input: forecast) == CommandResult {
+      stdout: printed,
+      stderr: summit_notice("2027-05-20", "Top")
+        + summit_notice("2027-05-21", "Col")
+        + summit_notice("2027-05-22", "East"),
+    }
   })
 }
 
@@ -890,6 +901,7 @@ test "--summit-wind may be 0, and leaves the summit's other limits as they are" 
     expect run_command("{limits} --summit-wind 0", input: forecast) == CommandResult {
       stdout: "20May 1/1 Summit: 06-07h 0kph -30C 2cm/h, 07-08h 1kph -31C 2.1cm/h !WIND !COLD !SNOW; "
         + "Col: 06-07h 40kph -20C, 07-08h 41kph -20C !WIND\n",
+      stderr: summit_notice("2027-05-20", "Summit"),
     }
   })
 }
@@ -920,7 +932,7 @@ test "no push is GO into a summit hour that --summit-wind marks" with scenarios 
     """
   with_tool(() => {
     expect run_command("{limits} --summit-wind 30 --push Summit:1,Col:2", input: breezy_morning)
-      == CommandResult { stdout: printed }
+      == CommandResult { stdout: printed, stderr: summit_notice("2027-05-20", "Summit") }
   })
 }
 
@@ -1014,14 +1026,29 @@ fn notice_after(forecast: climber.Forecast, at: Int) -> Text {
   if is_stricter and is_new { summit_notice(day.full_date, summit) } else { "" }
 }
 
+fn notices_for(forecast: climber.Forecast) -> Text {
+  List.filled_by(forecast.days.size, at => notice_after(forecast, at)).join("")
+}
+
 // These forecasts have a few camps in a new order each day, so a summit may stay, change or return.
 test "a stricter summit is named on the first day, and whenever it changes" (seed: u64)
     with scenarios {
   forecast = push_model.random_push(seed).forecast
   with_tool(() => {
     result = run_command("{forecast.limit_options()} --messages 99", input: forecast.csv)
-    expect result.exit_code == 0
-    expect result.stderr
-      == List.filled_by(forecast.days.size, at => notice_after(forecast, at)).join("")
+    expect result.exit_code == 0 and result.stderr == notices_for(forecast)
+  })
+}
+
+test "the summit is named as soon as its day is printed, and not for a day that's refused"
+    with scenarios {
+  with_tool(() => {
+    process = start_command("{limits} --summit-wind 39")
+    process.type_text(first_day + next_row)
+    expect becomes_true(1s, () => process.stderr() == summit_notice("2027-05-20", "Summit"))
+    expect process.stdout().starts_with("20May 1/1 Summit: ")
+
+    refused = run_command("{limits} --summit-wind 39 --chars 20 forecast.csv")
+    expect refused.exit_code == 2 and not refused.stderr.contains("the summit is")
   })
 }

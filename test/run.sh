@@ -98,3 +98,7 @@ check_messages $((4000 * 24))
 code=0
 condense "$examples/everest.csv" > /dev/full 2> error || code=$?
 [ "$code" = 3 ] || { echo "a full disk gave exit code $code"; exit 1; }
+
+code=0
+condense --summit-wind 30 "$examples/everest.csv" > messages 2> /dev/full || code=$?
+[ "$code" = 3 ] || { echo "losing the line that names the summit gave exit code $code"; exit 1; }
