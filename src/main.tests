@@ -1052,3 +1052,33 @@ test "the summit is named as soon as its day is printed, and not for a day that'
     expect refused.exit_code == 2 and not refused.stderr.contains("the summit is")
   })
 }
+
+// Each option, with two values that it accepts.
+const option_values: List<(Text, Text, Text)> = [
+  ("--max-wind", "40", "50"),
+  ("--summit-wind", "30", "40"),
+  ("--min-temp", "-30", "-40"),
+  ("--max-snow", "2", "3"),
+  ("--chars", "160", "200"),
+  ("--messages", "3", "4"),
+  ("--push", "Summit:1", "Summit:2"),
+]
+
+test "an option that's given twice exits with 2, is named and sends nothing" with scenarios {
+  once = option_values.map(((name, value, _)) => "{name} {value}").join(" ")
+  forecast = header + morning_rows("Summit", 8849, -20, [35])
+  with_tool(() => {
+    expect run_command("--help").stdout.lines().count(line => line.trim().starts_with("--"))
+      == option_values.size
+    expect run_command(once, input: forecast).exit_code == 0
+    for (name, value, other) in option_values {
+      for again in ["{name} {other}", "{name} {value}", "{name}={other}"] {
+        for options in ["{once} {again}", "{again} - {once}"] {
+          result = run_command(options, input: forecast)
+          expect result.exit_code == 2 and result.stdout == ""
+          expect result.stderr.lines()[0] == "peakcast: {name} was given twice"
+        }
+      }
+    }
+  })
+}
