@@ -30,6 +30,7 @@ Rules 2, 4, 6, 8 and 13 are about a day's own messages, and 11 and 12 about its 
 14. No other camp's wind is judged by the summit's limit.
 15. Leaving out `--summit-wind` gives the same answers as setting it to `--max-wind`.
 16. In a run that succeeds, the adviser is told of every camp that gets a stricter summit limit.
+17. No option's value is silently dropped.
 
 ## Other rules
 - Wind is rounded up to a whole km/h, temperature down to a whole degree, and snow up to 0.1 cm, from

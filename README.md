@@ -97,6 +97,8 @@ is still sent.
 | `--messages N` | How many messages a day should fit in, 3 by default. More leaves room for more detail. Push messages don't count. |
 | `--push ROUTE` | Say when to leave on this route. Each leg is a camp's name and whole hours, at least 1, with at most 24 in all. |
 
+An option that's given twice is refused, even with the same value.
+
 To fit a day, it merges more and more freely. The highest camp is the summit, which stays on its
 own, is followed three times as closely as the others, and more closely still if there's room left.
 If that doesn't fit, it searches all the safe ways to merge a camp's hours, and to merge neighboring
@@ -169,7 +171,7 @@ From a route's legs and the days to the push lines, with the same limits and `--
 ## What's only tested
 - Splitting the CSV into rows and named cells, and reading the command line, the route, the times
   and the names. That includes refusing stray quotes that would hide a row, and which line an error
-  names, and refusing a wrong `--summit-wind`.
+  names, and refusing a wrong `--summit-wind` or a repeated option.
 - That a run's whole output is the same without `--summit-wind` as with it equal to `--max-wind`.
 - That a forecast that's cut off never gives a milder figure for an hour than the whole one had.
   Generated forecasts are cut after each byte of a row, with any column last.

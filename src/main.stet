@@ -389,7 +389,7 @@ fn main() -> u8 {
     last cli.read<Options> returned options and identical(given, options)
   }
 
-  options = cli.read<Options>("peakcast") catch e { return cli.report(e) }
+  options = cli.read<Options>("peakcast", reject_repeats: true) catch e { return cli.report(e) }
   run(options) catch failure {
     return io.report(failure.fault.exit_code, "peakcast: {system.unquoted_line(failure.message)}")
   }

@@ -231,7 +231,7 @@ test "a run that can't be set up exits with 2" with scenarios {
     for arguments in [
       "--max-wind 40 --min-temp -30",
       "{limits} --chars 0",
-      "{limits} --max-snow 0.25",
+      "--max-wind 40 --min-temp -30 --max-snow 0.25",
     ] {
       result = run_command("{arguments} forecast.csv")
       expect result.exit_code == 2 and result.stdout == ""
@@ -1074,9 +1074,8 @@ test "an option that's given twice exits with 2, is named and sends nothing" wit
     for (name, value, other) in option_values {
       for again in ["{name} {other}", "{name} {value}", "{name}={other}"] {
         for options in ["{once} {again}", "{again} - {once}"] {
-          result = run_command(options, input: forecast)
-          expect result.exit_code == 2 and result.stdout == ""
-          expect result.stderr.lines()[0] == "peakcast: {name} was given twice"
+          expect run_command(options, input: forecast)
+            == refusal(2, "{name} was given twice (see --help)")
         }
       }
     }
