@@ -1081,3 +1081,48 @@ test "an option that's given twice exits with 2, is named and sends nothing" wit
     }
   })
 }
+
+const bad_temperature = "temp_c has to be a number from -99 to 60"
+
+test "99, a mark for a missing temperature, isn't merged into a GO" with scenarios {
+  forecast = header + """
+    2027-05-20T06:00,Summit,8849,30,-20,0
+    2027-05-20T07:00,Summit,8849,30,99,0
+    2027-05-20T08:00,Summit,8849,30,-20,0
+
+    """
+  with_tool(() => {
+    expect run_command("{limits} --chars 70 --messages 1 --push Summit:3", input: forecast)
+      == refusal(1, "line 3: {bad_temperature}")
+  })
+}
+
+test "a temperature may be -99 or 60, but not 60.1, which would round to 60" with scenarios {
+  forecast = header + """
+    2027-05-20T06:00,Summit,8849,30,-99,0
+    2027-05-20T07:00,Summit,8849,30,60,0
+    2027-05-21T06:00,Summit,8849,30,-20,0
+    2027-05-21T07:00,Summit,8849,30,60.1,0
+
+    """
+  with_tool(() => {
+    expect run_command(limits, input: forecast) == refusal(
+      1,
+      "line 5: {bad_temperature}",
+      "20May 1/1 Summit: 06-07h 30kph -99C !COLD, 07-08h 30kph 60C\n",
+    )
+  })
+}
+
+test "--min-temp has a temperature's range" with scenarios {
+  (degrees, is_in_range) = each((-100, false), (-99, true), (60, true), (61, false), (99, false))
+  with_tool(() => {
+    result = run_command("--max-wind 40 --min-temp {degrees} --max-snow 2 forecast.csv")
+    if is_in_range {
+      expect result.exit_code == 0
+    } else {
+      expect result.exit_code == 2 and result.stdout == ""
+      expect result.stderr.lines()[0].contains("--min-temp") and result.stderr.contains("-99 to 60")
+    }
+  })
+}
