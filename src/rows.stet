@@ -67,6 +67,10 @@ spec fn RowReader.has_altitude_in_range(self) -> Bool {
   @number_in("altitude_m") is some(meters) and 0.0 <= meters <= 9000.0
 }
 
+spec fn RowReader.has_temperature_in_range(self) -> Bool {
+  @number_in("temp_c") is some(degrees) and -99.0 <= degrees <= 60.0
+}
+
 spec fn RowReader.number_in(self, column: Str) -> F64? {
   (try @table.get(column)).trim().to_float()
 }
@@ -132,6 +136,10 @@ fn RowReader.row(self) -> Row {
   // The altitude decides which camp is the summit, so it has to be one that a camp can have.
   claim if succeeds { @has_altitude_in_range() }
   claim if fails BadRow.altitude { not @has_altitude_in_range() }
+
+  // A period shows only its coldest hour, so a mark that passed for a warm one would go unseen.
+  claim if succeeds { @has_temperature_in_range() }
+  claim if fails BadRow.temperature { not @has_temperature_in_range() }
 
   if @table.row.any(cell => hides_a_row(cell)) { fail BadRow.hidden_row }
   (date, hour) = read_hour(@cell("time")) else fail BadRow.time
