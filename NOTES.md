@@ -31,13 +31,14 @@ Rules 2, 4, 6, 8 and 13 are about a day's own messages, and 11 and 12 about its 
 15. Leaving out `--summit-wind` gives the same answers as setting it to `--max-wind`.
 16. In a run that succeeds, the adviser is told of every camp that gets a stricter summit limit.
 17. No option's value is silently dropped.
+18. No row that's warmer than 60 degrees reaches a message.
 
 ## Other rules
 - Wind is rounded up to a whole km/h, temperature down to a whole degree, and snow up to 0.1 cm, from
   the first 15 or so digits. Limits are in the same steps, so rounding never crosses one.
 - Later digits don't count in any figure. So 40.00000000000000001 is inside a limit of 40, and
   9000.00000000000000001 is an altitude of 9000.
-- Wind has to be from 0 to 999, temperature from -99 to 99 and snow from 0 to 99.9, which keeps out
+- Wind has to be from 0 to 999, temperature from -99 to 60 and snow from 0 to 99.9, which keeps out
   kelvins and marks such as -9999. A blank figure is refused, so leave out the row of an unknown hour.
 - A camp's name has only ASCII letters, digits, spaces and `- . _ '`, since a device may count other
   characters as several. It's matched exactly, and never shortened.

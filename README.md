@@ -81,6 +81,10 @@ Times are whole hours on the team's own clock. Altitudes are in meters, from 0 t
 out marks such as -9999 and most altitudes in feet. An altitude of 0 is sea level, and isn't taken
 for a missing one, so writing 0 for an unknown altitude can change which camp is the summit.
 
+A `temp_c` has to be from -99 to 60 before rounding, and `--min-temp` has the same range. **A mark
+for a missing figure that's inside the figure's range can't be told from weather,** such as a wind of
+0 or a temperature of -99. Leave out the row of an unknown hour instead.
+
 Days have to be in order, and a day's rows may be in any order. Each day's own messages are printed
 as soon as the next day begins, so memory doesn't grow with the days.
 
@@ -122,7 +126,8 @@ all take "day" and "summit" in these senses:
 From a row to a day:
 - Each figure is taken from its own column, and rounded to the next step toward worse weather. That
   never moves it across a limit, and the rounding refuses no figure that's in range.
-- A row whose altitude is outside 0 to 9000 is bad, and one inside is never called out of range.
+- A row whose altitude is outside 0 to 9000 is bad, and one inside is never called out of range. The
+  same goes for a temperature outside -99 to 60, before rounding.
 - In a run that succeeds, no row is skipped or made up, and each day is printed once. Splitting the
   text into rows is only tested.
 - A day has each of its rows at that row's camp and hour, and nothing else.

@@ -57,7 +57,7 @@ pub fn random_forecast(seed: u64, max_camps: Int, max_hours: Int) -> Forecast {
   var csv = "time,camp,altitude_m,wind_kph,temp_c,snow_cm\n"
   limits = Figures {
     wind: 100 * pick(edit rng, [0, 9, 40, 99, 120, 999, rng.below(1000)]),
-    temperature: 100 * pick(edit rng, [-99, -30, -10, 0, 10, 99, rng.below(199) - 99]),
+    temperature: 100 * pick(edit rng, [-99, -30, -10, 0, 10, 60, rng.below(160) - 99]),
     snow: 10 * pick(edit rng, [0, 5, 20, 99, 100, 999, rng.below(1000)]),
   }
 
@@ -105,7 +105,7 @@ fn random_camps(edit rng: random.Rng, limits: Figures, count: Int, hour_count: I
       if hour > first_hour and rng.below(100) < missing_percent { continue }
       camp.hours[hour] = Figures {
         wind: (wind - at * lapse * 50 + rng.below(2)).clamp(0, 99_900),
-        temperature: (temperature + at * lapse * 75 - rng.below(2)).clamp(-9900, 9900),
+        temperature: (temperature + at * lapse * 75 - rng.below(2)).clamp(-9900, 6000),
         snow: (snow + (at % 3 - 1) * lapse + rng.below(2)).clamp(0, 9990),
       }
     }

@@ -260,7 +260,7 @@ test "99.9, a common mark for a missing temperature, isn't sent as a mild hour" 
   rows = "2027-05-20T05:00,Top,8849,9,-29,0\n2027-05-20T06:00,Top,8849,9,99.9,0\n"
   with_tool(() => {
     expect run_command("{limits} --chars 40 --messages 1", input: header + rows)
-      == refusal(1, "line 3: temp_c has to be a number from -99 to 99")
+      == refusal(1, "line 3: {bad_temperature}")
   })
 }
 

@@ -40,7 +40,7 @@ pub fn BadRow.message(self) -> Text {
     :camp => "camp has to be a name of ASCII letters, digits, spaces and - . _ '"
     :altitude => "altitude_m has to be a number from 0 to 9000"
     :wind => "wind_kph has to be a number from 0 to 999"
-    :temperature => "temp_c has to be a number from -99 to 99"
+    :temperature => "temp_c has to be a number from -99 to 60"
     :snow => "snow_cm has to be a number from 0 to 99.9"
   }
 }

@@ -8,7 +8,7 @@ pub type Centimeters = Decimal(1)
 // These ranges hold any weather on Earth. They keep out kelvins, and marks such as -9999 that stand
 // for a missing figure.
 pub type Wind = Int where 0 <= it <= 999               // in km/h
-pub type Temperature = Int where -99 <= it <= 99       // in degrees Celsius
+pub type Temperature = Int where -99 <= it <= 60       // in degrees Celsius
 pub type Snowfall = Centimeters where 0 <= it <= 99.9  // in an hour
 
 pub data Weather { wind: Wind, temperature: Temperature, snow: Snowfall }
@@ -92,14 +92,14 @@ pub fn read_wind(text: Str) -> Wind? {
 }
 
 pub fn read_temperature(text: Str) -> Temperature? {
-  claim (result is not none) == (text.to_float() is some(number) and -99.0 <= number <= 99.0)
+  claim (result is not none) == (text.to_float() is some(number) and -99.0 <= number <= 60.0)
   claim if result is some(temperature) {
     text.to_float() is some(number) and is_temperature_for(temperature, number)
   }
 
   number = try text.to_float()
-  if not (-99.0 <= number <= 99.0) { return none }
-  first_step(-98, 100, warmer => number < F64(warmer)) - 1
+  if not (-99.0 <= number <= 60.0) { return none }
+  first_step(-98, 61, warmer => number < F64(warmer)) - 1
 }
 
 pub fn read_snowfall(text: Str) -> Snowfall? {

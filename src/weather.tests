@@ -29,7 +29,7 @@ type Thousandths = Int where 0 <= it <= 99_000
 test "figures with many digits are rounded as integers would be" (thousandths: Thousandths) {
   text = "{thousandths / 1000}.{(thousandths % 1000).zero_pad(3)}"
   expect read_wind(text) == thousandths.ceil_div(1000)
-  expect read_temperature(text) == thousandths / 1000
+  expect read_temperature(text) == if thousandths <= 60_000 { thousandths / 1000 } else { none }
   expect read_temperature("-{text}") == -thousandths.ceil_div(1000)
   expect read_snowfall(text)?.units == thousandths.ceil_div(100)
 }
@@ -37,7 +37,7 @@ test "figures with many digits are rounded as integers would be" (thousandths: T
 test "each range is read up to its ends, and no further" {
   expect read_wind("999") == 999 and read_wind("999.01") is none
   expect read_temperature("-99") == -99 and read_temperature("-99.01") is none
-  expect read_temperature("99") == 99 and read_temperature("99.01") is none
+  expect read_temperature("60") == 60 and read_temperature("60.01") is none
   expect read_snowfall("99.9") == 99.9 and read_snowfall("99.91") is none
 }
 
