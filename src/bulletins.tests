@@ -111,3 +111,14 @@ test "the search keeps to each camp's own wind limit too" {
     20May 2/2 C4+C3+C2+C1+BC: 00-02h 19kph -20C
     """
 }
+
+test "another message doesn't cost the lower camps detail, even short of the finest" {
+  winds = [58, 5, 25, 5, 25]
+  camps =
+    [camp("Summit", [9])] + ["South Summit", "Balcony", "South Col"].map(name => camp(name, winds))
+  expect composed(camps, 59, each(3, 4)) == """
+    20May 1/3 Summit: 00-01h 9kph -20C
+    20May 2/3 South Summit+Balcony+South Col: 00-01h 58kph -20C
+    20May 3/3 South Summit+Balcony+South Col: 01-05h 25kph -20C
+    """
+}

@@ -1126,3 +1126,21 @@ test "--min-temp has a temperature's range" with scenarios {
     }
   })
 }
+
+test "allowing a fourth message doesn't take three camps' calm hour" with scenarios {
+  var forecast: Text = header
+  for camp in ["Summit,8849", "South Summit,8749", "Balcony,8400", "South Col,7906"] {
+    forecast.add("2027-05-20T06:00,{camp},38,-20,1\n2027-05-20T07:00,{camp},5,-20,1\n")
+  }
+
+  printed = """
+    20May 1/3 Summit: 06-07h 38kph -20C 1cm/h, 07-08h 5kph -20C 1cm/h
+    20May 2/3 South Summit+Balcony+South Col: 06-07h 38kph -20C 1cm/h
+    20May 3/3 South Summit+Balcony+South Col: 07-08h 5kph -20C 1cm/h
+
+    """
+  with_tool(() => {
+    expect run_command("{limits} --chars 70 --messages {each(3, 4)}", input: forecast)
+      == CommandResult { stdout: printed }
+  })
+}
