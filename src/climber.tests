@@ -20,6 +20,8 @@ pub fn Limits.at(self, place: Int) -> Figures {
 
 pub data Forecast { limits: Limits, days: List<Day>, csv: Text }
 
+const header = "time,camp,altitude_m,wind_kph,temp_c,snow_cm\n"
+
 const calendars: List<List<(Text, Text)>> = [
   [("2027-12-31", "31Dec"), ("2028-01-01", "1Jan")],
   [("2028-02-29", "29Feb"), ("2028-10-09", "9Oct")],
@@ -54,7 +56,7 @@ const camp_names: List<Text> = [
 // digit or a sign.
 pub fn random_forecast(seed: u64, max_camps: Int, max_hours: Int) -> Forecast {
   var rng = random.new(seed), days = List<Day>()
-  var csv = "time,camp,altitude_m,wind_kph,temp_c,snow_cm\n"
+  var csv: Text = header
   limits = Figures {
     wind: 100 * pick(edit rng, [0, 9, 40, 99, 120, 999, rng.below(1000)]),
     temperature: 100 * pick(edit rng, [-99, -30, -10, 0, 10, 60, rng.below(160) - 99]),
@@ -70,6 +72,37 @@ pub fn random_forecast(seed: u64, max_camps: Int, max_hours: Int) -> Forecast {
   }
 
   Forecast { limits: with_random_summit_wind(limits, edit rng), days, csv }
+}
+
+// One short day on which the camps have nearly the same weather, so that there are many ways to
+// merge them. Its figures are around where they gain a digit, so a merged period may outgrow its
+// hours.
+pub fn alike_forecast(seed: u64) -> Forecast {
+  var rng = random.new(seed), names = camp_names.filter(name => 3 < name.size <= 14)
+  rng.shuffle(edit names)
+  var camps = names[..1 + rng.below(names.size)].map(name => Camp { name, hours: [none; 24] })
+  gust = pick(edit rng, [3, 12, 34])
+  lapse = pick(edit rng, [0, 0, 1, 3, 6])
+  for hour in 0..2 + rng.below(5) {
+    wind = 8 + rng.below(gust)
+    temperature = -9 - rng.below(2)
+    for at, edit camp in camps {
+      camp.hours[hour] = Figures {
+        wind: 100 * (wind + at * lapse),
+        temperature: 100 * temperature,
+        snow: 0,
+      }
+    }
+  }
+
+  Forecast {
+    limits: with_random_summit_wind(
+      Figures { wind: 4000, temperature: -3000, snow: 200 },
+      edit rng,
+    ),
+    days: [Day { full_date: "2027-05-20", date: "20May", camps }],
+    csv: header + csv_lines("2027-05-20", camps, edit rng).join(""),
+  }
 }
 
 // It's mostly close enough to the general limit for the weather to cross both.
@@ -169,9 +202,7 @@ pub fn Day.messages_in(self, printed: Str) -> List<Str> {
   printed.lines().filter(line => line.starts_with("{@date} "))
 }
 
-// `summit_error` is how much worse than its rounded figures the summit may be told. The other camps
-// may be told three times that.
-pub fn Forecast.check_messages(self, printed: Str, max_chars: Int, summit_error: Figures? = none) {
+pub fn Forecast.check_messages(self, printed: Str, max_chars: Int) {
   expect printed == @days.map(day => day.messages_in(printed).join("\n") + "\n").join("")
   for day in @days {
     var unreported = copy day.camps
@@ -181,14 +212,37 @@ pub fn Forecast.check_messages(self, printed: Str, max_chars: Int, summit_error:
       expect message.bytes.all(c => c.is_letter() or c.is_digit() or " -+.,:;/!_'".has(c))
       body = message.strip_prefix("{day.date} {at + 1}/{messages.size} ")
         else panic("misnumbered: {message}")
-      for band in body.split_text("; ") { check_band(band, @limits, summit_error, edit unreported) }
+      for band in body.split_text("; ") { _ = check_band(band, @limits, edit unreported) }
     }
 
     expect unreported.all(camp => camp.hours.all(hour => hour is none))
   }
 }
 
-fn check_band(band: Str, limits: Limits, summit_error: Figures?, edit unreported: List<Camp>) {
+// The narrowest tolerance that the day's messages keep to.
+pub fn Day.tolerance_in(self, printed: Str, limits: Limits) -> Int {
+  var unreported = copy @camps, tolerance = 0
+  for message in @messages_in(printed) {
+    body = message.cut(' ').1?.cut(' ').1 else panic("no heading: {message}")
+    for band in body.split_text("; ") {
+      tolerance = max(tolerance, check_band(band, limits, edit unreported))
+    }
+  }
+
+  tolerance
+}
+
+// The narrowest tolerance that lets an hour be told as `shown`, beyond its rounding. It's in km/h
+// at the summit, where 0.1 cm counts as 1 and a degree as 3. Lower camps get three times as much.
+pub fn tolerance_for(shown: Figures, actual: Figures, place: Int) -> Int {
+  wind = (shown.wind - actual.wind) / 100
+  degrees = (actual.temperature - shown.temperature) / 100
+  tenths = (shown.snow - actual.snow) / 10
+  max(wind, max(3 * degrees, tenths)).ceil_div(if place == 0 { 1 } else { 3 })
+}
+
+// Returns the narrowest tolerance that the band keeps to.
+fn check_band(band: Str, limits: Limits, edit unreported: List<Camp>) -> Int {
   (names, some(periods)) = band.cut_text(": ") else panic("no camps: {band}")
   places = names.split('+')
     .map(name => unreported.find_where(camp => camp.name == name) else panic("made up: {name}"))
@@ -197,7 +251,7 @@ fn check_band(band: Str, limits: Limits, summit_error: Figures?, edit unreported
   expect places.size == 1 or not places.has(0)
   for at, place in places { expect place == places[0] + at }
 
-  var previous_end = 0
+  var previous_end = 0, tolerance = 0
   for period in periods.split_text(", ") {
     words = period.words().list()
     (start, end) = (number(words[0][..2], ""), number(words[0][3..], "h"))
@@ -214,14 +268,12 @@ fn check_band(band: Str, limits: Limits, summit_error: Figures?, edit unreported
     }
 
     shown = check_period(words, covered, limits.at(places[0]))
-    error = summit_error else continue
-    factor = if places[0] == 0 { 1 } else { 3 }
     for actual in covered {
-      expect shown.wind - actual.wind < factor * error.wind + 100
-      expect actual.temperature - shown.temperature < factor * error.temperature + 100
-      expect shown.snow - actual.snow < factor * error.snow + 10
+      tolerance = max(tolerance, tolerance_for(shown, actual, places[0]))
     }
   }
+
+  tolerance
 }
 
 // Returns the figures that the period shows.

@@ -96,11 +96,8 @@ test "with messages to spare, the summit is followed three times as closely" (se
   with_tool(() => {
     result = run_command("{forecast.limit_options()} --messages 168", input: forecast.csv)
     expect result.exit_code == 0 and result.stderr == notices_for(forecast)
-    forecast.check_messages(result.stdout, 160, summit_error: climber.Figures {
-      wind: 300,
-      temperature: 100,
-      snow: 30,
-    })
+    forecast.check_messages(result.stdout, 160)
+    for day in forecast.days { expect day.tolerance_in(result.stdout, forecast.limits) <= 3 }
   })
 }
 
@@ -1142,5 +1139,47 @@ test "allowing a fourth message doesn't take three camps' calm hour" with scenar
   with_tool(() => {
     expect run_command("{limits} --chars 70 --messages {each(3, 4)}", input: forecast)
       == CommandResult { stdout: printed }
+  })
+}
+
+// Tolerances begin at 3, and rise in steps of about an eighth.
+fn step_that_covers(tolerance: Int) -> Int {
+  var step = 3
+  while step < tolerance { step += 1 + step / 8 }
+  step
+}
+
+// Gives `check` some small forecasts, each with a --chars so short that how it's merged matters.
+fn with_short_messages(seed: u64, check: fn(climber.Forecast, Int)) {
+  var rng = random.new(~seed)
+  with_tool(() => {
+    for offset in 0..6 {
+      own_seed = seed *% 6 +% u64(offset)
+      forecast = if offset == 0 {
+        climber.random_forecast(own_seed, max_camps: 5, max_hours: 8)
+      } else {
+        climber.alike_forecast(own_seed)
+      }
+
+      check(forecast, model.longest_single_hour(forecast) + 4 + rng.below(40))
+    }
+  })
+}
+
+test "allowing more messages never widens the tolerance" (seed: u64) with scenarios {
+  with_short_messages(seed, (forecast, chars) => {
+    var widest_allowed = List.filled(forecast.days.size, 999)
+    for wanted in 1..=8 {
+      result = run_command(
+        "{forecast.limit_options()} --chars {chars} --messages {wanted}",
+        input: forecast.csv,
+      )
+      forecast.check_messages(result.stdout, chars)
+      for at, day in forecast.days {
+        tolerance = day.tolerance_in(result.stdout, forecast.limits)
+        expect tolerance <= widest_allowed[at]
+        widest_allowed[at] = step_that_covers(tolerance)
+      }
+    }
   })
 }
