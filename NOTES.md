@@ -6,7 +6,7 @@
   For now rule 16 wins: the run stops after that day's own messages, and exits with 3.
 
 ## Rules that must always hold
-Rules 2, 4, 6, 8 and 13 are about a day's own messages, and 11 and 12 about its push messages.
+Rules 2, 4, 6, 8, 13 and 19 are about a day's own messages, and 11 and 12 about its push messages.
 
 1. No message is longer than the device allows.
 2. Every forecast hour is reported exactly once for each camp, and no other hour is.
@@ -32,6 +32,7 @@ Rules 2, 4, 6, 8 and 13 are about a day's own messages, and 11 and 12 about its 
 16. In a run that succeeds, the adviser is told of every camp that gets a stricter summit limit.
 17. No option's value is silently dropped.
 18. No row that's warmer than 60 degrees reaches a message.
+19. Allowing more messages never widens the tolerance for the camps below the summit.
 
 ## Other rules
 - Wind is rounded up to a whole km/h, temperature down to a whole degree, and snow up to 0.1 cm, from
@@ -67,6 +68,8 @@ Rules 2, 4, 6, 8 and 13 are about a day's own messages, and 11 and 12 about its 
   `--messages`. So with few messages, base camp may be told the cold of a camp far above it.
 - With more messages, all camps get finer together, and the summit takes what's left over. So one more
   can cost the summit detail: the example at `--chars 140` has 19 summit periods in 9, and 14 in 10.
+- Tolerances rise in steps of about an eighth. A tolerance is the most that a figure may be overstated,
+  so with another message, an hour may still be told less exactly within the same or a narrower one.
 - Camps merge only with their neighbors in altitude, and only for a whole day. They need forecasts
   for the same hours, and to be on the same side of each limit. Their names have to leave room for
   any period, unless the day only fits, or takes fewer messages, without that.

@@ -193,7 +193,8 @@ From a route's legs and the days to the push lines, with the same limits and `--
   with no character to spare.
 - How much detail is kept: that the summit is followed more closely than the rest, that spare
   characters go to it, and that the tolerances are the finest when there's room. The proofs would
-  allow any tolerance. A day that fits isn't promised the most detail that could fit.
+  allow any tolerance. Small generated days are run at `--messages` 1 to 8, to check that more
+  messages never widen the lower camps' tolerance. A day that fits isn't promised the most detail that could fit.
 - That a period's figures are some hour's. The proofs would allow worse ones on the same side of
   each limit.
 - That a whole line can be taken apart in only one way, and that camps and periods are in order.

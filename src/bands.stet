@@ -68,6 +68,24 @@ pub fn merge_camps(
   bands
 }
 
+// The narrowest tolerances that the bands keep to, which may be narrower than they were allowed.
+pub fn detail_of(bands: [Band], camps: [Camp]) -> Detail {
+  var detail = Detail { summit: 0, below: 0 }
+  for band in bands {
+    edit tolerance = if band.first == 0 { detail.summit } else { detail.below }
+    for camp in camps[band.first..band.end] {
+      for period in band.periods {
+        for forecast in camp.hours[period.start..period.end] {
+          actual = forecast else panic("a period's hours all have a forecast")
+          tolerance = max(tolerance, Spread { mildest: actual, worst: period.worst }.width())
+        }
+      }
+    }
+  }
+
+  detail
+}
+
 // The band is one camp, with a period for each of its forecast hours.
 pub spec fn Band.is_unmerged(self, camps: [Camp]) -> Bool {
   @end == @first + 1

@@ -1,6 +1,6 @@
 // Turns one day's forecast into its messages.
 import time
-import ./bands { Band, Detail, condenses, merge_camps, unmerged }
+import ./bands { Band, Detail, condenses, detail_of, merge_camps, unmerged }
 import ./days { Day, hours_per_day }
 import ./messages { Entry, Message, TooLong, carries, pack }
 import ./reports { are_worded, entries_for, reports_are_true, reports_in, unmerged_reports }
@@ -126,7 +126,9 @@ pub fn compose(day: Day, settings: Settings) -> Bulletin {
   quick = coarsen_to_fit(day, settings)
   if search_for_fewer(quick?.messages.size, day, settings) is some(shorter) { return shorter }
   fitted = quick else return hour_by_hour(day, settings)
-  sharpen_summit(fitted, day, settings)
+  sharpened = sharpen_summit(fitted, day, settings)
+  if not is_too_coarse(sharpened, day, settings) { return sharpened }
+  search_to_fit(day, settings, settings.wanted_messages)
 }
 
 // Returns none if every draft has a period that's too long.
@@ -177,7 +179,27 @@ fn search_for_fewer(drafted: Int?, day: Day, settings: Settings) -> Bulletin? {
   fewest = (try search.fewest_messages(day, settings.limits, widest, settings.max_chars)).messages
   if drafted is some(count) and count <= fewest { return none }
 
-  allowed = max(fewest, settings.wanted_messages)
+  search_to_fit(day, settings, max(fewest, settings.wanted_messages))
+}
+
+// A draft that fits needn't be the finest that does. But it mustn't be coarser than the search
+// could be in fewer messages, or allowing another message would have cost detail.
+fn is_too_coarse(drafted: Bulletin, day: Day, settings: Settings) -> Bool {
+  wanted = settings.wanted_messages
+  if drafted.messages.size > wanted { return false }  // The search can't fit either.
+  used = detail_of(drafted.bands, day.camps)
+  finer = tolerances.last_where(
+    summit => summit < used.summit or detail_at(summit).below < used.below
+  ) else return false
+  can_fit(day, settings, detail_at(finer), wanted - 1)
+}
+
+// Tells the day at the finest tolerance that fits. The search has to be able to fit it at the
+// widest.
+fn search_to_fit(day: Day, settings: Settings, allowed: Int) -> Bulletin {
+  claim succeeds
+  claim result.is_sound(day, settings) and result.detail.summit < result.detail.below
+
   fitted = detail_at(finest_that_fits(day, settings, allowed, summit => detail_at(summit)))
   sharper = finest_that_fits(day, settings, allowed, summit => Detail { ..fitted, summit })
   detail = Detail { ..fitted, summit: min(sharper, fitted.summit) }
@@ -196,12 +218,14 @@ fn finest_that_fits(
   detail_for: fn(Step) -> Detail,
 ) -> Step {
   tolerances[
-    tolerances.partition_point(summit => {
-      plan = search.fewest_messages(day, settings.limits, detail_for(summit), settings.max_chars)
-        else return true
-      plan.messages > allowed
-    })
+    tolerances.partition_point(summit => not can_fit(day, settings, detail_for(summit), allowed))
   ]
+}
+
+// Whether any safe merging within these tolerances takes at most `allowed` messages.
+fn can_fit(day: Day, settings: Settings, detail: Detail, allowed: Int) -> Bool {
+  search.fewest_messages(day, settings.limits, detail, settings.max_chars) is some(plan)
+    and plan.messages <= allowed
 }
 
 // The last resort, which merges nothing. If it fails, it names a single hour that's too long.

@@ -34,6 +34,15 @@ pub fn Spread.can_merge(self, limits: Limits, tolerance: Tolerance) -> Bool {
     and 0 <= @worst.snow.units - @mildest.snow.units <= tolerance
 }
 
+// The narrowest tolerance that the spread is within.
+pub fn Spread.width(self) -> Tolerance {
+  degrees = @mildest.temperature - @worst.temperature
+  max(
+    @worst.wind - @mildest.wind,
+    max(degrees * degree_weight, @worst.snow.units - @mildest.snow.units),
+  )
+}
+
 pub spec fn Spread.holds(self, weather: Weather) -> Bool {
   never_understates(@worst, weather) and never_understates(weather, @mildest)
 }
