@@ -122,3 +122,8 @@ test "another message doesn't cost the lower camps detail, even short of the fin
     20May 3/3 South Summit+Balcony+South Col: 01-05h 25kph -20C
     """
 }
+
+test "hours aren't merged beyond the finest tolerance if merging camps within it would fit" {
+  expect composed([camp("Top", [10]), camp("C2", [10, 22]), camp("C1", [19, 31])], 80, 1)
+    == "20May 1/1 Top: 00-01h 10kph -20C; C2+C1: 00-01h 19kph -20C, 01-02h 31kph -20C"
+}

@@ -1183,3 +1183,22 @@ test "allowing more messages never widens the tolerance" (seed: u64) with scenar
     }
   })
 }
+
+test "the summit's unlike hours aren't merged when each can have a message" with scenarios {
+  forecast = header + """
+    2027-05-20T06:00,Summit,8849,9,-10,0.5
+    2027-05-20T07:00,Summit,8849,10,-9,0.5
+    2027-05-20T08:00,Summit,8849,39,-10,1
+
+    """
+  printed = """
+    20May 1/3 Summit: 06-07h 9kph -10C 0.5cm/h
+    20May 2/3 Summit: 07-08h 10kph -9C 0.5cm/h
+    20May 3/3 Summit: 08-09h 39kph -10C 1cm/h
+
+    """
+  with_tool(() => {
+    expect run_command("{limits} --chars 42 --messages {each(99, 3)}", input: forecast)
+      == CommandResult { stdout: printed }
+  })
+}
