@@ -1202,3 +1202,21 @@ test "the summit's unlike hours aren't merged when each can have a message" with
       == CommandResult { stdout: printed }
   })
 }
+
+test "a day that can fit at the finest tolerances is told at them" (seed: u64) with scenarios {
+  with_short_messages(seed, (forecast, chars) => {
+    for day in forecast.days {
+      fewest = model.fewest_by_shortest_starts(day, forecast.limits, chars, tolerance: 3)
+        else panic("each hour fits by itself")
+      for wanted in [fewest, fewest + 1, 99] {
+        result = run_command(
+          "{forecast.limit_options()} --chars {chars} --messages {wanted}",
+          input: forecast.csv,
+        )
+        forecast.check_messages(result.stdout, chars)
+        expect day.messages_in(result.stdout).size <= wanted
+        expect day.tolerance_in(result.stdout, forecast.limits) <= 3
+      }
+    }
+  })
+}

@@ -2,8 +2,8 @@
 // from the README alone, and nothing here calls the program's code.
 import ./climber { Camp, Day, Figures, Forecast, Limits }
 
-// A band's names, and one of its periods.
-data Entry { names: Text, period: Text }
+// A band's names, one of its periods, and the tolerance that it would need at the summit.
+data Entry { names: Text, period: Text, spread: Int }
 
 // Tries every way, so the day has to be small. Returns none if no way fits in messages of this
 // size.
@@ -52,7 +52,9 @@ fn merged_entry(band: [Camp], start: Int, end: Int, limits: Figures) -> Entry? {
   temperature = try covered.map(figures => figures.temperature.floor_div(100)).min()
   tenths = try covered.map(figures => figures.snow.ceil_div(10)).max()
   snow = if tenths == 0 { "" } else { " {F64(tenths) / 10.0}cm/h" }
+  shown = Figures { wind: 100 * wind, temperature: 100 * temperature, snow: 10 * tenths }
   Entry {
+    spread: try covered.map(actual => climber.tolerance_for(shown, actual, place: 0)).max(),
     names: band.map(camp => camp.name).join("+"),
     period: "{start.zero_pad(2)}-{end.zero_pad(2)}h {wind}kph {temperature}C{snow}"
       + marks(covered[0], limits),
@@ -97,15 +99,29 @@ fn message_count(date: Str, entries: [Entry], max_chars: Int) -> Int? {
 
 // The same answer as `fewest_messages`, for a day that's too large to list its layouts. It tries
 // every band and every period, but of the ways to get to a camp and an hour, it keeps the shortest.
-pub fn fewest_by_shortest_starts(day: Day, limits: Limits, max_chars: Int) -> Int? {
+// With a `tolerance`, it leaves out the periods that are beyond it.
+pub fn fewest_by_shortest_starts(
+  day: Day,
+  limits: Limits,
+  max_chars: Int,
+  tolerance: Int = 999,
+) -> Int? {
   for total in [9, 99, 999] {
     var before_camp = Map.of_pairs([(0, Written {})])
     for first in 0..day.camps.size {
       above = copy before_camp.get(first) else continue
       for end in first + 1..=(if first == 0 { 1 } else { day.camps.size }) {
         band = day.camps[first..end]
-        written =
-          shortest_band(above, band, limits.at(first), day.date, total, max_chars) else continue
+        max_spread = if first == 0 { tolerance } else { 3 * tolerance }
+        written = shortest_band(
+          above,
+          band,
+          limits.at(first),
+          max_spread,
+          day.date,
+          total,
+          max_chars,
+        ) else continue
         keep_shorter(edit before_camp, end, written)
       }
     }
@@ -121,6 +137,7 @@ fn shortest_band(
   above: Written,
   band: [Camp],
   limits: Figures,
+  max_spread: Int,
   date: Str,
   total: Int,
   max_chars: Int,
@@ -131,6 +148,7 @@ fn shortest_band(
     if band.all(camp => camp.hours[start] is none) { before_hour[start + 1] = earlier }
     for end in start + 1..=24 {
       entry = merged_entry(band, start, end, limits) else break
+      if entry.spread > max_spread { break }
       written = earlier.and_then(entry, date, total, max_chars) else continue
       keep_shorter(edit before_hour, end, written)
     }
