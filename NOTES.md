@@ -6,7 +6,8 @@
   For now rule 16 wins: the run stops after that day's own messages, and exits with 3.
 
 ## Rules that must always hold
-Rules 2, 4, 6, 8, 13 and 19 are about a day's own messages, and 11 and 12 about its push messages.
+Rules 2, 4, 6, 8, 13, 19 and 20 are about a day's own messages, and 11 and 12 about its push
+messages.
 
 1. No message is longer than the device allows.
 2. Every forecast hour is reported exactly once for each camp, and no other hour is.
@@ -33,6 +34,8 @@ Rules 2, 4, 6, 8, 13 and 19 are about a day's own messages, and 11 and 12 about 
 17. No option's value is silently dropped.
 18. No row that's warmer than 60 degrees reaches a message.
 19. Allowing more messages never widens the tolerance for the camps below the summit.
+20. If a safe merging within the finest tolerances fits `--chars` and `--messages`, the day is told
+    that finely.
 
 ## Other rules
 - Wind is rounded up to a whole km/h, temperature down to a whole degree, and snow up to 0.1 cm, from
@@ -63,7 +66,8 @@ Rules 2, 4, 6, 8, 13 and 19 are about a day's own messages, and 11 and 12 about 
 - A push's hour is at the summit if its camp is the summit of that hour's own day. So one leg's wind
   limit can change at midnight.
 - Even with room to spare, the summit's hours merge within 3 km/h, 1 degree and 0.3 cm, and other
-  camps' within three times that, if the merged period fits in a message.
+  camps' within three times that, if the merged period fits in a message. Those are the finest
+  tolerances.
 - Weather on one side of every limit merges, however unlike it is, if that's what it takes to fit
   `--messages`. So with few messages, base camp may be told the cold of a camp far above it.
 - With more messages, all camps get finer together, and the summit takes what's left over. So one more
@@ -73,7 +77,7 @@ Rules 2, 4, 6, 8, 13 and 19 are about a day's own messages, and 11 and 12 about 
 - Camps merge only with their neighbors in altitude, and only for a whole day. They need forecasts
   for the same hours, and to be on the same side of each limit. Their names have to leave room for
   any period, unless the day only fits, or takes fewer messages, without that.
-- A day that can't fit `--messages` still keeps detail that costs no extra message, so the warning
+- A day that can't fit `--messages` may still keep detail that costs no extra message, so the warning
   doesn't mean that every period left is across a limit from the next.
 - If `--chars` is too small for a merged period, its hours are sent apart. If a day is refused, the
   error quotes a single hour that doesn't fit.

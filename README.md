@@ -107,8 +107,15 @@ To fit a day, it merges more and more freely. The highest camp is the summit, wh
 own, is followed three times as closely as the others, and more closely still if there's room left.
 If that doesn't fit, it searches all the safe ways to merge a camp's hours, and to merge neighboring
 camps for the whole day. If none fits `--messages`, the day gets the fewest messages of any of them,
-with a warning. The search's time grows with the camps times the camps that a message can name, so
-4,000 camps take a few seconds at 160 characters, and most of a minute at 12,000.
+with a warning.
+
+A day that can fit at the finest tolerances is told at them: 3 km/h, 1 degree and 0.3 cm at the
+summit, and three times that below it. Allowing more messages never widens the tolerance for the
+camps below the summit, though it may cost the summit what it had from spare room. To be sure of
+both, the search also runs on a day that only fitted more coarsely.
+
+The search's time grows with the camps times the camps that a message can name, so 4,000 camps
+take a few seconds at 160 characters, and most of a minute at 12,000.
 
 It exits with 1 for a mistake in the forecast, with 2 for a wrong option, a file that can't be read
 or a `--chars` too small for the day however it's merged, or for one of a push's periods, and with 3
@@ -192,9 +199,10 @@ From a route's legs and the days to the push lines, with the same limits and `--
   search also has to find each period of a day, and each run of up to 12 neighbors below the summit,
   with no character to spare.
 - How much detail is kept: that the summit is followed more closely than the rest, that spare
-  characters go to it, and that the tolerances are the finest when there's room. The proofs would
-  allow any tolerance. Small generated days are run at `--messages` 1 to 8, to check that more
-  messages never widen the lower camps' tolerance. A day that fits isn't promised the most detail that could fit.
+  characters go to it, that a day is told at the finest tolerances whenever the model can fit it at
+  them, and that more messages never widen the lower camps' tolerance. The last two are tried on
+  generated days of up to 6 camps and 8 hours. The proofs would allow any tolerance. A day that can't
+  fit at the finest isn't promised the most detail that could fit.
 - That a period's figures are some hour's. The proofs would allow worse ones on the same side of
   each limit.
 - That a whole line can be taken apart in only one way, and that camps and periods are in order.
@@ -208,6 +216,6 @@ From a route's legs and the days to the push lines, with the same limits and `--
   `--summit-wind`.
 
 ## What's checked as it runs
-When the search for fewer messages is used, the program panics, before it prints that day, if a plan
-has a gap or a period that's too long. It also panics if a row lacks a column that was found in the
-header. No test has reached any of these.
+When the search is used, the program panics, before it prints that day, if a plan has a gap or a
+period that's too long. It also panics if a row lacks a column that was found in the header, or a
+period has an hour with no forecast. No test has reached any of these.

@@ -127,8 +127,7 @@ pub fn compose(day: Day, settings: Settings) -> Bulletin {
   if search_for_fewer(quick?.messages.size, day, settings) is some(shorter) { return shorter }
   fitted = quick else return hour_by_hour(day, settings)
   sharpened = sharpen_summit(fitted, day, settings)
-  if not is_too_coarse(sharpened, day, settings) { return sharpened }
-  search_to_fit(day, settings, settings.wanted_messages)
+  search_for_finer(sharpened, day, settings) else sharpened
 }
 
 // Returns none if every draft has a period that's too long.
@@ -182,27 +181,41 @@ fn search_for_fewer(drafted: Int?, day: Day, settings: Settings) -> Bulletin? {
   search_to_fit(day, settings, max(fewest, settings.wanted_messages))
 }
 
-// A draft that fits needn't be the finest that does. But it mustn't be coarser than the search
-// could be in fewer messages, or allowing another message would have cost detail.
-fn is_too_coarse(drafted: Bulletin, day: Day, settings: Settings) -> Bool {
+// Returns none if the draft is fine enough. It isn't if the finest tolerances would fit, or if
+// finer ones would with a message less, since then allowing the last message would have cost
+// detail.
+fn search_for_finer(drafted: Bulletin, day: Day, settings: Settings) -> Bulletin? {
+  claim succeeds
+  claim if result is some(best) {
+    best.is_sound(day, settings) and best.detail.summit < best.detail.below
+  }
+
   wanted = settings.wanted_messages
-  if drafted.messages.size > wanted { return false }  // The search can't fit either.
+  if drafted.messages.size > wanted { return none }  // The search can't fit the day either.
   used = detail_of(drafted.bands, day.camps)
-  finer = tolerances.last_where(
+  finer = try tolerances.last_where(
     summit => summit < used.summit or detail_at(summit).below < used.below
-  ) else return false
-  can_fit(day, settings, detail_at(finer), wanted - 1)
+  )
+  finest = detail_at(finest_tolerance)
+  if can_fit(day, settings, finest, wanted) { return search_at(day, settings, finest) }
+  if not can_fit(day, settings, detail_at(finer), wanted - 1) { return none }
+  search_to_fit(day, settings, wanted)
 }
 
-// Tells the day at the finest tolerance that fits. The search has to be able to fit it at the
-// widest.
+// Tells the day at the finest tolerances that fit in `allowed` messages, as some have to.
 fn search_to_fit(day: Day, settings: Settings, allowed: Int) -> Bulletin {
   claim succeeds
   claim result.is_sound(day, settings) and result.detail.summit < result.detail.below
 
   fitted = detail_at(finest_that_fits(day, settings, allowed, summit => detail_at(summit)))
   sharper = finest_that_fits(day, settings, allowed, summit => Detail { ..fitted, summit })
-  detail = Detail { ..fitted, summit: min(sharper, fitted.summit) }
+  search_at(day, settings, Detail { ..fitted, summit: min(sharper, fitted.summit) })
+}
+
+fn search_at(day: Day, settings: Settings, detail: Detail) -> Bulletin {
+  claim succeeds
+  claim result.is_sound(day, settings) and result.detail == detail
+
   plan = search.fewest_messages(day, settings.limits, detail, settings.max_chars)
     else panic("this detail was found to fit")
   word_and_pack(plan.bands, day, settings, detail) catch TooLong(_) {

@@ -127,3 +127,16 @@ test "hours aren't merged beyond the finest tolerance if merging camps within it
   expect composed([camp("Top", [10]), camp("C2", [10, 22]), camp("C1", [19, 31])], 80, 1)
     == "20May 1/1 Top: 00-01h 10kph -20C; C2+C1: 00-01h 19kph -20C, 01-02h 31kph -20C"
 }
+
+test "a day that's already within the finest tolerances isn't merged any further" {
+  // Only a coarser draft merges C4 and C3, and the search would merge C2 and C1 as well.
+  camps = [
+    camp("Top", [10]),
+    camp("C4", [10]),
+    camp("C3", [15]),
+    camp("C2", [30]),
+    camp("C1", [39]),
+  ]
+  expect composed(camps, 110, 1)
+    == "20May 1/1 Top: 00-01h 10kph -20C; C4+C3: 00-01h 15kph -20C; C2: 00-01h 30kph -20C; C1: 00-01h 39kph -20C"
+}
