@@ -95,6 +95,13 @@ done
 forecast 1 4000 | "$PROGRAM" --max-wind 90 --min-temp -50 --max-snow 9 > messages 2> warnings
 check_messages $((4000 * 24))
 
+# With more messages these days fit, but coarsely, so they're searched for something finer.
+forecast 3650 6 | "$PROGRAM" --max-wind 90 --min-temp -50 --max-snow 9 --chars 70 --messages 12 > messages
+check_messages $((3650 * 6 * 24))
+
+forecast 1 4000 | "$PROGRAM" --max-wind 90 --min-temp -50 --max-snow 9 --messages 1000 > messages
+check_messages $((4000 * 24))
+
 code=0
 condense "$examples/everest.csv" > /dev/full 2> error || code=$?
 [ "$code" = 3 ] || { echo "a full disk gave exit code $code"; exit 1; }
