@@ -1,17 +1,13 @@
 # Notes
 
-## Open questions
-- Should a run fail if the line that names the summit can't be written, as when standard error is a
-  full disk? Its ticket says that exit codes stay the same, but also rule 16, and there the two clash.
-  For now rule 16 wins: the run stops after that day's own messages, and exits with 3.
-
 ## Rules that must always hold
-Rules 2, 4, 6, 8, 13, 19 and 20 are about a day's own messages, and 11 and 12 about its push
+Rules 2, 4, 6, 8, 11, 14 and 15 are about a day's own messages, and rule 10 is about its push
 messages.
 
 1. No message is longer than the device allows.
 2. Every forecast hour is reported exactly once for each camp, and no other hour is.
-3. It's never windier, colder or snowier in the forecast than a message says.
+3. No hour is windier, colder or snowier than its period says, and no push meets worse than its `GO`
+   says. Wherever a forecast is cut off, what's sent is still true to the whole one in that way.
 4. An hour beyond one of our limits never shares a period with an hour inside that limit, so no
    dangerous spell and no calm window is lost.
 5. Any one message makes sense if the others are lost: it has its date, its number out of how many,
@@ -21,20 +17,18 @@ messages.
    held, and nor are the push messages of the day before it.
 8. A day is refused, or takes more messages than were asked for, only if no safe merging of hours,
    and of neighboring camps for the whole day, does better.
-9. Wherever a forecast is cut off, no message gives a milder figure for an hour than the whole
-   forecast had.
-10. A row whose altitude is outside 0 to 9000 never reaches a message.
-11. A start is `GO` just when every hour of its push has a forecast, at the camp where we'll be,
+9. No row reaches a message if its altitude is outside 0 to 9000, or it's warmer than 60 degrees.
+10. A start is `GO` just when every hour of its push has a forecast, at the camp where we'll be,
     inside all our limits for that camp. Each start gets exactly one verdict.
-12. No push meets worse wind, cold or snow than its `GO` says, wherever the forecast is cut off.
-13. A summit period has `!WIND` just when its hours are beyond the summit's wind limit.
-14. No other camp's wind is judged by the summit's limit.
-15. Leaving out `--summit-wind` gives the same answers as setting it to `--max-wind`.
-16. In a run that succeeds, the adviser is told of every camp that gets a stricter summit limit.
-17. No option's value is silently dropped.
-18. No row that's warmer than 60 degrees reaches a message.
-19. Allowing more messages never widens the tolerance for the camps below the summit.
-20. If a safe merging within the finest tolerances fits `--chars` and `--messages`, the day is told
+11. A period has `!WIND` just when its hours are beyond its own camp's wind limit. That's
+    `--summit-wind` at the summit, and `--max-wind` at every other camp. Leaving out `--summit-wind`
+    is the same as setting it to `--max-wind`.
+12. In a run that succeeds, the adviser is told of every camp that gets a stricter summit limit. If
+    the line that names it can't be written, the run stops after that day's own messages, and exits
+    with 3.
+13. No option's value is silently dropped.
+14. Allowing more messages never widens the tolerance for the camps below the summit.
+15. If a safe merging within the finest tolerances fits `--chars` and `--messages`, the day is told
     that finely.
 
 ## Other rules
@@ -59,15 +53,13 @@ messages.
 - A day ends at the first good row with a later date, or at the end of the input. So a forecast that's
   cut between rows, or sorted by camp, can print an incomplete day. Days that were printed before an
   error stay printed, so check the exit code before sending.
-- Each day has its own camps and its own summit. Camps at the same altitude are in order of name, so
-  of two that tie for highest, the first by name is the summit.
+- Camps at the same altitude are in order of name.
 - On a day with no rows for the real summit, as when a forecast is cut between rows, the highest camp
   that's left gets `--summit-wind`. That can add a `!WIND` or a `NO`, but never gives a `GO`.
 - A push's hour is at the summit if its camp is the summit of that hour's own day. So one leg's wind
   limit can change at midnight.
-- Even with room to spare, the summit's hours merge within 3 km/h, 1 degree and 0.3 cm, and other
-  camps' within three times that, if the merged period fits in a message. Those are the finest
-  tolerances.
+- Even with room to spare, hours merge within the finest tolerances. But if `--chars` is too small for
+  the merged period, they're sent apart.
 - Weather on one side of every limit merges, however unlike it is, if that's what it takes to fit
   `--messages`. So with few messages, base camp may be told the cold of a camp far above it.
 - With more messages, all camps get finer together, and the summit takes what's left over. So one more
@@ -79,8 +71,7 @@ messages.
   any period, unless the day only fits, or takes fewer messages, without that.
 - A day that can't fit `--messages` may still keep detail that costs no extra message, so the warning
   doesn't mean that every period left is across a limit from the next.
-- If `--chars` is too small for a merged period, its hours are sent apart. If a day is refused, the
-  error quotes a single hour that doesn't fit.
+- If a day is refused, the error quotes a single hour that doesn't fit.
 - Periods end at midnight, so a spell that runs past it appears in both days.
 - A leg's hours are digits alone, so `03` is 3, and `+3`, `3.0` and `3h` are refused. Only spaces are
   ignored in a route, and not tabs. Two legs in a row at one camp stay two legs in a message.

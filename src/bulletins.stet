@@ -74,7 +74,7 @@ pub proof fn each_hour_is_told_once(
   reports_are_true(bulletin.bands, day.camps, settings.limits, bulletin.detail, camp, hour)
 }
 
-// Rules 13 and 14, from the words that a climber reads for one camp, in one hour.
+// Rule 11, from the words that a climber reads for one camp, in one hour.
 pub proof fn marks_follow_own_limits(
   bulletin: Bulletin,
   day: Day,

@@ -38,7 +38,7 @@ pub spec fn PushBulletin.is_sound(
     and carries(@messages, day.date, @entries, settings.max_chars, @messages.size, :push)
 }
 
-// Rules 11 and 12, from where the team stands: about to leave, in one hour.
+// Rules 3 and 10, from where the team stands: about to leave, in one hour.
 pub proof fn go_can_be_trusted(
   bulletin: PushBulletin,
   route: Route,
