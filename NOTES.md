@@ -32,10 +32,11 @@ messages.
     that finely.
 
 ## Other rules
-- Wind is rounded up to a whole km/h, temperature down to a whole degree, and snow up to 0.1 cm, from
-  the first 15 or so digits. Limits are in the same steps, so rounding never crosses one.
-- Later digits don't count in any figure. So 40.00000000000000001 is inside a limit of 40, and
-  9000.00000000000000001 is an altitude of 9000.
+- Wind is rounded up to a whole km/h, temperature down to a whole degree, and snow up to 0.1 cm.
+  Limits are in the same steps, so rounding never crosses one.
+- A figure is first read as the nearest 64-bit float, and digits that are too fine for that don't
+  count. So 40.00000000000000001 is inside a limit of 40, and 9000.00000000000000001 is an altitude
+  of 9000.
 - Wind has to be from 0 to 999, temperature from -99 to 60 and snow from 0 to 99.9, which keeps out
   kelvins and marks such as -9999. A blank figure is refused, so leave out the row of an unknown hour.
 - A camp's name has only ASCII letters, digits, spaces and `- . _ '`, since a device may count other
@@ -45,7 +46,8 @@ messages.
 - A time may have a space for its `T`, and one with a zone is refused.
 - A quoted cell may span lines, unless it has five or more commas with a time between them. That's
   taken for rows that were hidden by stray quotes, and refused.
-- An error names the line where its row begins.
+- An error names the line where its row begins. But a line of over 2 MiB inside a quoted cell is named
+  by its own number.
 - A last line with no newline is reported as cut short, whatever else is wrong with it, and even if
   it's the header. Only a line of over 2 MiB is reported as too long instead. A cut just after a line
   break in a quoted cell is reported as a quote that isn't closed.

@@ -19,7 +19,8 @@ That turns 144 rows for six camps into three messages, one to a line:
 - `05-14h` is from 05:00 until 14:00. A camp's periods may go on in the next message. An hour that's
   in none of the day's messages had no forecast.
 - `38kph -30C 1.2cm/h` is the strongest wind, the lowest temperature and the heaviest snowfall in
-  any of those hours, at any of those camps. Snow is left out if there's none.
+  any of those hours, at any of those camps. Snow is left out if there's none. No total is given, so
+  a shower and a day of snow can look alike.
 - `!WIND`, `!COLD` and `!SNOW` mean that every hour of the period is beyond that limit. Without the
   word, every hour is inside it.
 
@@ -85,6 +86,10 @@ A `temp_c` has to be from -99 to 60 before rounding, and `--min-temp` has the sa
 for a missing figure that's inside the figure's range can't be told from weather,** such as a wind of
 0 or a temperature of -99. Leave out the row of an unknown hour instead.
 
+A mistyped year in the first or last row makes a second set of messages with the same date. Stray
+quotes, such as ditto marks in a column of notes, still hide a row whose time is mistyped too. A
+figure's 17th digit can count, so 2.0000000000000004 is beyond a limit of 2.
+
 Days have to be in order, and a day's rows may be in any order. Each day's own messages are printed
 as soon as the next day begins, so memory doesn't grow with the days.
 
@@ -122,8 +127,8 @@ or a `--chars` too small for the day however it's merged, or for one of a push's
 if a message or the line that names the summit was lost.
 
 ## What's proved
-The proofs start from a row's cells, once its time has been read and its figures have been read to
-about 15 digits. They end at the printed messages, and are about runs that end without a panic. They
+The proofs start from a row's cells, once its time has been read and its figures have been read as
+64-bit floats. They end at the printed messages, and are about runs that end without a panic. They
 all take "day" and "summit" in these senses:
 - A day is the rows that were read before a later date or the end of the input. Nothing proves that
   those are all of its rows. If more come later, the run fails, but the day has been printed.
