@@ -1,14 +1,14 @@
-// These tests run the real main on a simulated machine.
+// These tests run the real main on a simulated machine, and so do those in command/.
 import random
 import server/scenarios { CommandResult, becomes_true, run_command, start_command }
 import ./climber
 import ./model
 import ./push_model
 
-const limits = "--max-wind 40 --min-temp -30 --max-snow 2"
-const header = "time,camp,altitude_m,wind_kph,temp_c,snow_cm\n"
+pub const limits = "--max-wind 40 --min-temp -30 --max-snow 2"
+pub const header = "time,camp,altitude_m,wind_kph,temp_c,snow_cm\n"
 
-const first_day = header + """
+pub const first_day = header + """
   2027-05-20T05:00,C2,6400,12,-14,0.4
   2027-05-20T06:00,C2,6400,14,-13,0
   2027-05-20T05:00,C1,6065,10,-13,0.5
@@ -18,49 +18,83 @@ const first_day = header + """
 
   """
 
-const first_message = "20May 1/1 Summit: 05-06h 40kph -30C, 06-07h 41kph -30C !WIND; "
+pub const first_message = "20May 1/1 Summit: 05-06h 40kph -30C, 06-07h 41kph -30C !WIND; "
   + "C2+C1: 05-07h 14kph -14C 0.5cm/h\n"
 
-const next_row = "2027-05-21T23:00,Summit,8849,20,-31,0\n"
-const next_message = "21May 1/1 Summit: 23-24h 20kph -31C !COLD\n"
+pub const next_row = "2027-05-21T23:00,Summit,8849,20,-31,0\n"
 
-fn with_tool(scene: fn()) {
+pub const breezy_morning = header + """
+  2027-05-20T06:00,Summit,8849,29,-25,0
+  2027-05-20T07:00,Summit,8849,30,-25,0
+  2027-05-20T08:00,Summit,8849,30.1,-25,0
+  2027-05-20T09:00,Summit,8849,32,-25,0
+  2027-05-20T06:00,Col,7906,29,-20,0
+  2027-05-20T07:00,Col,7906,30,-20,0
+  2027-05-20T08:00,Col,7906,31,-20,0
+  2027-05-20T09:00,Col,7906,35,-20,0
+
+  """
+
+pub const cut_short = "the forecast may have been cut short, and has to end with a newline"
+
+pub fn with_tool(scene: fn()) {
   scenarios.run(main, autostart: false, files: [("forecast.csv", first_day)], scene)
 }
 
-fn refusal(exit_code: u8, message: Str, stdout: Str = "") -> CommandResult {
+pub fn refusal(exit_code: u8, message: Str, stdout: Str = "") -> CommandResult {
   CommandResult { exit_code, stdout, stderr: "peakcast: {message}\n" }
 }
 
-test "reads a file or standard input" with scenarios {
-  with_tool(() => {
-    printed = CommandResult { stdout: first_message }
-    expect run_command("{limits} forecast.csv") == printed
-    expect run_command(limits, input: first_day) == printed
-    expect run_command("{limits} -", input: first_day) == printed
+// One camp's rows from 06:00 on, with these winds.
+pub fn morning_rows(camp: Str, altitude: Int, temperature: Int, winds: [Int]) -> Text {
+  var rows = ""
+  for at, wind in winds {
+    rows.add("2027-05-20T{(6 + at).zero_pad(2)}:00,{camp},{altitude},{wind},{temperature},0\n")
+  }
 
-    // As a spreadsheet saves it.
-    expect run_command(limits, input: "\u{feff}" + first_day.replace("\n", "\r\n")) == printed
-  })
+  rows
 }
 
-test "each day has its own messages" with scenarios {
-  with_tool(() => {
-    expect run_command(limits, input: first_day + next_row)
-      == CommandResult { stdout: first_message + next_message }
-  })
+// What a spreadsheet might save in a column that isn't read.
+const notes: List<Text> = [
+  "",
+  "calm",
+  "\"\"",
+  "\"6\"\" of snow\"",
+  "2027-05-19T18:00",
+  "\"wind, snow,\n\nthen sun, 1, 2, 3, 4\"",
+  "\"from the run of\n2027-05-19T18:00\"",
+]
+
+// Each of the CSV's rows as cells, the header first, with a note at the position `column`.
+pub fn with_notes(csv: Str, column: Int, edit rng: random.Rng) -> List<List<Text>> {
+  var table = List<List<Text>>()
+  for line in csv.lines() {
+    var cells: List<Text> = line.split(',').map(cell => "{cell}")
+    cells.insert(column, notes[rng.below(notes.size)])
+    table.push(cells)
+  }
+
+  table
 }
 
-test "a day is printed as soon as the next begins" with scenarios {
-  with_tool(() => {
-    process = start_command(limits)
-    process.type_text(first_day + next_row)
-    expect becomes_true(1s, () => process.stdout() == first_message)
+pub fn as_csv(table: [List<Text>]) -> Text { table.map(cells => cells.join(",") + "\n").join("") }
 
-    process.close_input()
-    expect process.wait_for_exit(1s) == 0
-    expect process.stdout() == first_message + next_message
-  })
+pub fn summit_notice(date: Str, camp: Str) -> Text {
+  "peakcast: {date}: the summit is \"{camp}\", the highest camp, so --summit-wind holds there\n"
+}
+
+// What the adviser has to be told after the forecast's day at this position, if anything.
+pub fn notice_after(forecast: climber.Forecast, at: Int) -> Text {
+  day = forecast.days[at]
+  summit = day.camps[0].name
+  is_stricter = forecast.limits.at(0).wind < forecast.limits.general.wind
+  is_new = at == 0 or forecast.days[at - 1].camps[0].name != summit
+  if is_stricter and is_new { summit_notice(day.full_date, summit) } else { "" }
+}
+
+pub fn notices_for(forecast: climber.Forecast) -> Text {
+  List.filled_by(forecast.days.size, at => notice_after(forecast, at)).join("")
 }
 
 type Spare = Int where 0 <= it <= 200
@@ -212,47 +246,6 @@ test "a bad row stops the run, and nothing is printed for the day that it's in" 
   })
 }
 
-test "an empty forecast isn't taken for success" with scenarios {
-  with_tool(() => {
-    expect run_command(limits, input: each("", header)) == refusal(1, "the forecast has no rows")
-  })
-}
-
-test "a run that can't be set up exits with 2" with scenarios {
-  with_tool(() => {
-    expect run_command("{limits} x") == refusal(2, "\"x\": no such file or folder")
-    expect run_command("{limits} --chars 39 forecast.csv") == refusal(
-      2,
-      "2027-05-20: \"Summit: 06-07h 41kph -30C !WIND\" and its heading don't fit in --chars 39",
-    )
-    for arguments in [
-      "--max-wind 40 --min-temp -30",
-      "{limits} --chars 0",
-      "--max-wind 40 --min-temp -30 --max-snow 0.25",
-    ] {
-      result = run_command("{arguments} forecast.csv")
-      expect result.exit_code == 2 and result.stdout == ""
-    }
-  })
-}
-
-test "the counts may be anything from 1 up, as the help says" with scenarios {
-  with_tool(() => {
-    expect run_command("--help").stdout.count("(at least 1)") == 2
-    huge = Int.max_value()
-    expect run_command("{limits} --chars {huge} --messages {huge} forecast.csv")
-      == CommandResult { stdout: first_message }
-  })
-}
-
-test "lost output exits with 3" with scenarios {
-  with_tool(() => {
-    process = start_command("{limits} forecast.csv")
-    process.close_output()
-    expect process.wait_for_exit(1m) == 3
-  })
-}
-
 test "99.9, a common mark for a missing temperature, isn't sent as a mild hour" with scenarios {
   rows = "2027-05-20T05:00,Top,8849,9,-29,0\n2027-05-20T06:00,Top,8849,9,99.9,0\n"
   with_tool(() => {
@@ -267,31 +260,6 @@ test "a quote that's never closed is reported where it opens" with scenarios {
       == refusal(1, "line 3: a quote isn't closed")
   })
 }
-
-// What a spreadsheet might save in a column that isn't read.
-const notes: List<Text> = [
-  "",
-  "calm",
-  "\"\"",
-  "\"6\"\" of snow\"",
-  "2027-05-19T18:00",
-  "\"wind, snow,\n\nthen sun, 1, 2, 3, 4\"",
-  "\"from the run of\n2027-05-19T18:00\"",
-]
-
-// Each of the CSV's rows as cells, the header first, with a note at the position `column`.
-fn with_notes(csv: Str, column: Int, edit rng: random.Rng) -> List<List<Text>> {
-  var table = List<List<Text>>()
-  for line in csv.lines() {
-    var cells: List<Text> = line.split(',').map(cell => "{cell}")
-    cells.insert(column, notes[rng.below(notes.size)])
-    table.push(cells)
-  }
-
-  table
-}
-
-fn as_csv(table: [List<Text>]) -> Text { table.map(cells => cells.join(",") + "\n").join("") }
 
 test "a mistake is reported at the line where its row begins" (seed: u64) with scenarios {
   var rng = random.new(~seed)
@@ -365,8 +333,6 @@ test "a line that never ends is refused without holding all of it" with scenario
     expect process.stderr() == "peakcast: line 9: a row is too long\n"
   })
 }
-
-const cut_short = "the forecast may have been cut short, and has to end with a newline"
 
 test "a download that broke off doesn't turn a storm into a calm hour" with scenarios {
   cut = """
@@ -640,28 +606,6 @@ test "a day that can't fit doesn't hold back the push messages of the day before
   })
 }
 
-test "a wrong route exits with 2, names --push and sends nothing" with scenarios {
-  with_tool(() => {
-    for push in [
-      "--push Col:3,Summit:18,Col:4",
-      "--push Summit:0",
-      "--push Summit",
-      "--push=",
-      "--push",
-    ] {
-      result = run_command("{limits} forecast.csv {push}")
-      expect result.exit_code == 2 and result.stdout == "" and result.stderr.contains("--push")
-    }
-  })
-}
-
-test "a route may begin with a dash, as a camp's name may" with scenarios {
-  with_tool(() => {
-    result = run_command("{limits} --push -A:1", input: header + "2027-05-20T00:00,-A,0,9,9,0\n")
-    expect result.stdout.ends_with("PUSH 1/1 -A 1h: leave 00:00 GO 9kph 9C, 01:00-23:00 UNKNOWN\n")
-  })
-}
-
 test "lost push messages exit with 3" with scenarios {
   with_tool(() => {
     process = start_command("{limits} --push Summit:2")
@@ -796,18 +740,6 @@ test "wherever a forecast is cut off, each GO is true to the whole one" (seed: u
   })
 }
 
-const breezy_morning = header + """
-  2027-05-20T06:00,Summit,8849,29,-25,0
-  2027-05-20T07:00,Summit,8849,30,-25,0
-  2027-05-20T08:00,Summit,8849,30.1,-25,0
-  2027-05-20T09:00,Summit,8849,32,-25,0
-  2027-05-20T06:00,Col,7906,29,-20,0
-  2027-05-20T07:00,Col,7906,30,-20,0
-  2027-05-20T08:00,Col,7906,31,-20,0
-  2027-05-20T09:00,Col,7906,35,-20,0
-
-  """
-
 test "--summit-wind splits and marks the summit's periods, and no other camp's" with scenarios {
   with_tool(() => {
     expect run_command("{limits} --summit-wind 30", input: breezy_morning) == CommandResult {
@@ -815,16 +747,6 @@ test "--summit-wind splits and marks the summit's periods, and no other camp's" 
       stderr: summit_notice("2027-05-20", "Summit"),
     }
   })
-}
-
-// One camp's rows from 06:00 on, with these winds.
-fn morning_rows(camp: Str, altitude: Int, temperature: Int, winds: [Int]) -> Text {
-  var rows = ""
-  for at, wind in winds {
-    rows.add("2027-05-20T{(6 + at).zero_pad(2)}:00,{camp},{altitude},{wind},{temperature},0\n")
-  }
-
-  rows
 }
 
 test "a --summit-wind that equals --max-wind changes nothing" with scenarios {
@@ -903,24 +825,6 @@ test "--summit-wind may be 0, and leaves the summit's other limits as they are" 
   })
 }
 
-test "a wrong --summit-wind exits with 2, is named and sends nothing" with scenarios {
-  with_tool(() => {
-    for value in [" 41", " 30.5", " -1", " 1000", " calm", "=", ""] {
-      for options in ["{limits} --summit-wind{value}", "--summit-wind{value} {limits}"] {
-        result = run_command(options, input: breezy_morning)
-        expect result.exit_code == 2 and result.stdout == ""
-        expect result.stderr.lines()[0].contains("--summit-wind")
-      }
-    }
-  })
-}
-
-test "the help gives --summit-wind" with scenarios {
-  with_tool(() => {
-    expect run_command("--help").stdout.contains("--summit-wind KPH")
-  })
-}
-
 test "no push is GO into a summit hour that --summit-wind marks" with scenarios {
   printed = """
     20May 1/1 Summit: 06-08h 30kph -25C, 08-10h 32kph -25C !WIND; Col: 06-10h 35kph -20C
@@ -954,10 +858,6 @@ test "a forecast that's cut off before the summit's rows gives its limit to the 
       .contains("leave 00:00 GO 35kph -20C, ")
     expect run_command(options, input: cut).stdout.contains("leave 00:00 NO !WIND, ")
   })
-}
-
-fn summit_notice(date: Str, camp: Str) -> Text {
-  "peakcast: {date}: the summit is \"{camp}\", the highest camp, so --summit-wind holds there\n"
 }
 
 test "the adviser is told when another camp is taken for the summit" with scenarios {
@@ -1014,19 +914,6 @@ test "a summit that stays the same is named once, and has its limit on both side
   })
 }
 
-// What the adviser has to be told after the forecast's day at this position, if anything.
-fn notice_after(forecast: climber.Forecast, at: Int) -> Text {
-  day = forecast.days[at]
-  summit = day.camps[0].name
-  is_stricter = forecast.limits.at(0).wind < forecast.limits.general.wind
-  is_new = at == 0 or forecast.days[at - 1].camps[0].name != summit
-  if is_stricter and is_new { summit_notice(day.full_date, summit) } else { "" }
-}
-
-fn notices_for(forecast: climber.Forecast) -> Text {
-  List.filled_by(forecast.days.size, at => notice_after(forecast, at)).join("")
-}
-
 // These forecasts have a few camps in a new order each day, so a summit may stay, change or return.
 test "a stricter summit is named on the first day, and whenever it changes" (seed: u64)
     with scenarios {
@@ -1047,35 +934,6 @@ test "the summit is named as soon as its day is printed, and not for a day that'
 
     refused = run_command("{limits} --summit-wind 39 --chars 20 forecast.csv")
     expect refused.exit_code == 2 and not refused.stderr.contains("the summit is")
-  })
-}
-
-// Each option, with two values that it accepts.
-const option_values: List<(Text, Text, Text)> = [
-  ("--max-wind", "40", "50"),
-  ("--summit-wind", "30", "40"),
-  ("--min-temp", "-30", "-40"),
-  ("--max-snow", "2", "3"),
-  ("--chars", "160", "200"),
-  ("--messages", "3", "4"),
-  ("--push", "Summit:1", "Summit:2"),
-]
-
-test "an option that's given twice exits with 2, is named and sends nothing" with scenarios {
-  once = option_values.map(((name, value, _)) => "{name} {value}").join(" ")
-  forecast = header + morning_rows("Summit", 8849, -20, [35])
-  with_tool(() => {
-    expect run_command("--help").stdout.lines().count(line => line.trim().starts_with("--"))
-      == option_values.size
-    expect run_command(once, input: forecast).exit_code == 0
-    for (name, value, other) in option_values {
-      for again in ["{name} {other}", "{name} {value}", "{name}={other}"] {
-        for options in ["{once} {again}", "{again} - {once}"] {
-          expect run_command(options, input: forecast)
-            == refusal(2, "{name} was given twice (see --help)")
-        }
-      }
-    }
   })
 }
 
@@ -1108,19 +966,6 @@ test "a temperature may be -99 or 60, but not 60.1, which would round to 60" wit
       "line 5: {bad_temperature}",
       "20May 1/1 Summit: 06-07h 30kph -99C !COLD, 07-08h 30kph 60C\n",
     )
-  })
-}
-
-test "--min-temp has a temperature's range" with scenarios {
-  (degrees, is_in_range) = each((-100, false), (-99, true), (60, true), (61, false), (99, false))
-  with_tool(() => {
-    result = run_command("--max-wind 40 --min-temp {degrees} --max-snow 2 forecast.csv")
-    if is_in_range {
-      expect result.exit_code == 0
-    } else {
-      expect result.exit_code == 2 and result.stdout == ""
-      expect result.stderr.lines()[0].contains("--min-temp") and result.stderr.contains("-99 to 60")
-    }
   })
 }
 
