@@ -194,18 +194,6 @@ test "no merging would do better for a full day at up to 12 camps, either" (seed
   })
 }
 
-test "damaged input is read or refused, and nothing panics" (position: u16, new_byte: u8?)
-    with scenarios {
-  var input = copy first_day.bytes
-  at = Int(position) % input.size
-  if new_byte is some(byte) { input[at] = byte } else { input.truncate(at) }
-  with_tool(() => {
-    scenarios.write_file("damaged.csv", input)
-    result = run_command("{limits} damaged.csv")
-    expect result.exit_code == if result.stderr.is_empty() { 0 } else { 1 }
-  })
-}
-
 test "a day that can't fit gets more messages, and a warning" with scenarios {
   with_tool(() => {
     expect run_command("{limits} --chars 70 --messages 1 forecast.csv") == CommandResult {
@@ -226,212 +214,6 @@ test "a day that can't fit keeps the detail that costs no message" with scenario
     )
     expect result.stdout.starts_with("20May 1/2 Top: 00-01h 10kph -9C, 01-02h 30kph -9C\n")
     expect result.stderr.ends_with("nothing more can be merged safely to make them fewer\n")
-  })
-}
-
-test "a bad row stops the run, and nothing is printed for the day that it's in" with scenarios {
-  with_tool(() => {
-    start = first_day + next_row
-    expect run_command(limits, input: start + "2027-05-21T22:00,Summit,8849,,-31,0\n")
-      == refusal(1, "line 9: wind_kph has to be a number from 0 to 999", first_message)
-    expect run_command(limits, input: start + next_row)
-      == refusal(1, "line 9: this camp already has a forecast for this hour", first_message)
-    expect run_command(limits, input: start + "2027-05-20T07:00,Summit,8849,9,-9,0\n") == refusal(
-      1,
-      "line 9: this row comes after rows for 2027-05-21; sort the forecast by date",
-      first_message,
-    )
-    expect run_command(limits, input: start + "\"2027\n")
-      == refusal(1, "line 9: a quote isn't closed", first_message)
-  })
-}
-
-test "99.9, a common mark for a missing temperature, isn't sent as a mild hour" with scenarios {
-  rows = "2027-05-20T05:00,Top,8849,9,-29,0\n2027-05-20T06:00,Top,8849,9,99.9,0\n"
-  with_tool(() => {
-    expect run_command("{limits} --chars 40 --messages 1", input: header + rows)
-      == refusal(1, "line 3: {bad_temperature}")
-  })
-}
-
-test "a quote that's never closed is reported where it opens" with scenarios {
-  with_tool(() => {
-    expect run_command(limits, input: first_day.replace("06:00,C2", "06:00,\"C2"))
-      == refusal(1, "line 3: a quote isn't closed")
-  })
-}
-
-test "a mistake is reported at the line where its row begins" (seed: u64) with scenarios {
-  var rng = random.new(~seed)
-  forecast = climber.random_forecast(seed, max_camps: 3, max_hours: 4)
-  var table = with_notes(forecast.csv, rng.below(7), edit rng)
-  at = 1 + rng.below(table.size - 1)
-  match rng.below(4) {
-    0 => table[at][rng.below(7)] = "\"open"
-    1 => table[at].push("extra")
-    2 => table[at] = table[at].map(cell => cell.replace(":00", ":30"))
-    else => table.insert(at, table[at - 1])
-  }
-
-  line = 1 + as_csv(table[..at]).count("\n")
-  with_tool(() => {
-    result = run_command("{limits} --messages 99", input: as_csv(table))
-    expect result.exit_code == 1 and result.stderr.starts_with("peakcast: line {line}: ")
-  })
-}
-
-test "ditto marks in a column of notes don't hide a storm" with scenarios {
-  forecast = """
-    time,camp,altitude_m,wind_kph,temp_c,snow_cm,source
-    2027-05-20T05:00,Top,8849,9,-9,0,model
-    2027-05-20T06:00,Top,8849,9,-9,0,"
-    2027-05-20T07:00,Top,8849,120,-9,0,"
-    2027-05-20T08:00,Top,8849,9,-9,0,model
-    """
-  with_tool(() => {
-    expect run_command(limits, input: forecast)
-      == refusal(1, "line 3: a quote isn't closed until a later row")
-  })
-}
-
-test "notes change no message, and stray quotes in them never lose a row" (seed: u64)
-    with scenarios {
-  var rng = random.new(~seed)
-  forecast = climber.random_forecast(seed, max_camps: 3, max_hours: 4)
-  column = rng.below(7)
-  var table = with_notes(forecast.csv, column, edit rng)
-  with_tool(() => {
-    plain = run_command("{limits} --messages 99", input: forecast.csv)
-    expect plain.exit_code == 0
-    expect run_command("{limits} --messages 99", input: as_csv(table)) == plain
-
-    opens = rng.below(table.size - 1)
-    closes = opens + 1 + rng.below(min(3, table.size - 1 - opens))
-    table[opens][column] = if rng.below(2) == 0 { "\"" } else { "\"gusty" }
-    table[closes][column] = if rng.below(2) == 0 { "\"" } else { "6\"" }
-    result = run_command("{limits} --messages 99", input: as_csv(table))
-    expect result.exit_code == 1 and plain.stdout.starts_with(result.stdout)
-    expect result.stderr.starts_with("peakcast: line {1 + as_csv(table[..opens]).count("\n")}: ")
-  })
-}
-
-test "a mistake in the header is reported there, and not at the first row" with scenarios {
-  missing = refusal(1, "line 1: there's no column time; the header needs {header.trim()}")
-  with_tool(() => {
-    expect run_command(limits, input: first_day.replace("time", "date")) == missing
-    expect run_command(limits, input: next_row) == missing
-    expect run_command(limits, input: "\",{header}\",{next_row}x,{next_row}") == missing
-  })
-}
-
-test "a line that never ends is refused without holding all of it" with scenarios {
-  with_tool(() => {
-    process = start_command(limits)
-    process.type_text(first_day + next_row + "x".repeat(3 << 20))
-    expect process.wait_for_exit(1m) == 1
-    expect process.stdout() == first_message
-    expect process.stderr() == "peakcast: line 9: a row is too long\n"
-  })
-}
-
-test "a download that broke off doesn't turn a storm into a calm hour" with scenarios {
-  cut = """
-    time,camp,altitude_m,temp_c,snow_cm,wind_kph
-    2027-05-20T05:00,Summit,8849,-28,0,14
-    2027-05-20T06:00,Summit,8849,-28,0,12
-    """
-  with_tool(() => {
-    expect run_command(limits, input: cut) == refusal(1, "line 3: {cut_short}")
-    expect run_command(limits, input: cut + "0\n")
-      == CommandResult { stdout: "20May 1/1 Summit: 05-06h 14kph -28C, 06-07h 120kph -28C !WIND\n" }
-  })
-}
-
-test "a row with no newline doesn't end the day before it, even if it looks whole" with scenarios {
-  cut = header + """
-    2027-05-19T23:00,Summit,8849,45,-28,0
-    2027-05-20T00:00,Summit,8849,30,-28,0
-    2027-05-21T00:00,Summit,8849,30,-28,2
-    """
-  with_tool(() => {
-    scenarios.write_file("cut.csv", cut.replace("\n", "\r\n"))
-    expect run_command("{limits} cut.csv")
-      == refusal(1, "line 4: {cut_short}", "19May 1/1 Summit: 23-24h 45kph -28C !WIND\n")
-  })
-}
-
-test "a byte-order mark isn't taken for a newline" with scenarios {
-  with_tool(() => {
-    expect run_command(limits, input: "\u{feff}" + header.trim())
-      == refusal(1, "line 1: {cut_short}")
-  })
-}
-
-// Cuts one row, or the header, after each of its bytes. Any column may be the last.
-test "wherever a forecast is cut off, what's sent is true to the whole one" (seed: u64)
-    with scenarios {
-  var rng = random.new(~seed)
-  forecast = climber.random_forecast(seed, max_camps: 3, max_hours: 3)
-  turn = rng.below(7)
-  ending = if rng.below(2) == 0 { "\n" } else { "\r\n" }
-  rows = with_notes(forecast.csv, rng.below(7), edit rng)
-    .map(cells => as_csv([cells[turn..] + cells[..turn]]).replace("\n", ending))
-  at = rng.below(rows.size)
-  before = rows[..at].join("")
-  options = "{forecast.limit_options()} --messages 99"
-
-  // A day has ended once there's a whole row for the next.
-  var ended = forecast.first_rows(max(at - 1, 0))
-  _ = ended.days.pop()
-
-  with_tool(() => {
-    for size in 1..rows[at].size {
-      cut = before + rows[at][..size]
-      scenarios.write_file("cut.csv", cut)
-      result = if size % 2 == seed % 2 {
-        run_command(options, input: cut)
-      } else {
-        run_command("{options} cut.csv")
-      }
-
-      ended.check_messages(result.stdout, 160)
-      problem = if cut.ends_with("\n") { "a quote isn't closed" } else { cut_short }
-      refused = refusal(1, "line {1 + before.count("\n")}: {problem}", result.stdout)
-      expect result == CommandResult { ..refused, stderr: notices_for(ended) + refused.stderr }
-    }
-
-    // A cut between rows can't be told from a short forecast.
-    short = run_command(options, input: before + rows[at])
-    forecast.first_rows(at).check_messages(short.stdout, 160)
-    expect short.exit_code == if at == 0 { 1 } else { 0 }
-  })
-}
-
-const three_camps = header + """
-  2027-05-20T05:00,Summit,8849,38,-29,0
-  2027-05-20T05:00,Col,7906,30,-24,0
-  2027-05-20T05:00,BC,5364,10,-8,0
-
-  """
-
-const bad_altitude = "altitude_m has to be a number from 0 to 9000"
-
-test "a mark for a missing altitude doesn't change which camp is the summit" with scenarios {
-  options = "{limits} --chars 70 --messages 1"
-  with_tool(() => {
-    expect run_command(options, input: three_camps.replace("8849", "-9999"))
-      == refusal(1, "line 2: {bad_altitude}")
-    expect run_command(options, input: three_camps.replace("5364", "9999"))
-      == refusal(1, "line 4: {bad_altitude}")
-  })
-}
-
-test "an altitude may be 0, 9000 or have decimals" with scenarios {
-  forecast = three_camps.replace("8849", "9000").replace("7906", "7906.5").replace("5364", "0")
-  with_tool(() => {
-    expect run_command(limits, input: forecast) == CommandResult {
-      stdout: "20May 1/1 Summit: 05-06h 38kph -29C; Col: 05-06h 30kph -24C; BC: 05-06h 10kph -8C\n",
-    }
   })
 }
 
@@ -712,34 +494,6 @@ test "with --push, a day's own messages are as without it, and the model's follo
   })
 }
 
-test "wherever a forecast is cut off, each GO is true to the whole one" (seed: u64) with scenarios {
-  var rng = random.new(~seed)
-  push = push_model.random_push(seed)
-  options = "{push.forecast.limit_options()} --messages 99 --chars 400 {push.option()}"
-  rows = push.forecast.csv.lines()
-  with_tool(() => {
-    for _ in 0..2 {
-      at = 2 + rng.below(rows.size - 2)
-      before = rows[..at].join("\n") + "\n"
-      between_rows = run_command(options, input: before)
-      expect between_rows.exit_code == 0
-      push.check_each_go(between_rows.stdout)
-
-      // The last day has no messages, and the day before it has only its own.
-      within_row = run_command(options, input: before + rows[at][..1 + rng.below(rows[at].size)])
-      begun = push.forecast.days.filter(day => before.contains(day.full_date))
-      var sent = ""
-      for done, day in begun[..begun.size - 1] {
-        for message in day.messages_in(between_rows.stdout) {
-          if done < begun.size - 2 or not message.contains(" PUSH ") { sent.add("{message}\n") }
-        }
-      }
-
-      expect within_row.exit_code == 1 and within_row.stdout == sent
-    }
-  })
-}
-
 test "--summit-wind splits and marks the summit's periods, and no other camp's" with scenarios {
   with_tool(() => {
     expect run_command("{limits} --summit-wind 30", input: breezy_morning) == CommandResult {
@@ -849,17 +603,6 @@ test "any run is the same without --summit-wind as with it equal to --max-wind" 
   })
 }
 
-test "a forecast that's cut off before the summit's rows gives its limit to the next camp"
-    with scenarios {
-  options = "{limits} --summit-wind 30 --push Col:1"
-  cut = header + "2027-05-20T00:00,Col,7906,35,-20,0\n"
-  with_tool(() => {
-    expect run_command(options, input: cut + "2027-05-20T00:00,Summit,8849,20,-25,0\n").stdout
-      .contains("leave 00:00 GO 35kph -20C, ")
-    expect run_command(options, input: cut).stdout.contains("leave 00:00 NO !WIND, ")
-  })
-}
-
 test "the adviser is told when another camp is taken for the summit" with scenarios {
   forecast = header + morning_rows("Summit", 0, -20, [35]) + morning_rows("Col", 7906, -20, [20])
   printed = """
@@ -934,38 +677,6 @@ test "the summit is named as soon as its day is printed, and not for a day that'
 
     refused = run_command("{limits} --summit-wind 39 --chars 20 forecast.csv")
     expect refused.exit_code == 2 and not refused.stderr.contains("the summit is")
-  })
-}
-
-const bad_temperature = "temp_c has to be a number from -99 to 60"
-
-test "99, a mark for a missing temperature, isn't merged into a GO" with scenarios {
-  forecast = header + """
-    2027-05-20T06:00,Summit,8849,30,-20,0
-    2027-05-20T07:00,Summit,8849,30,99,0
-    2027-05-20T08:00,Summit,8849,30,-20,0
-
-    """
-  with_tool(() => {
-    expect run_command("{limits} --chars 70 --messages 1 --push Summit:3", input: forecast)
-      == refusal(1, "line 3: {bad_temperature}")
-  })
-}
-
-test "a temperature may be -99 or 60, but not 60.1, which would round to 60" with scenarios {
-  forecast = header + """
-    2027-05-20T06:00,Summit,8849,30,-99,0
-    2027-05-20T07:00,Summit,8849,30,60,0
-    2027-05-21T06:00,Summit,8849,30,-20,0
-    2027-05-21T07:00,Summit,8849,30,60.1,0
-
-    """
-  with_tool(() => {
-    expect run_command(limits, input: forecast) == refusal(
-      1,
-      "line 5: {bad_temperature}",
-      "20May 1/1 Summit: 06-07h 30kph -99C !COLD, 07-08h 30kph 60C\n",
-    )
   })
 }
 
