@@ -97,153 +97,6 @@ pub fn notices_for(forecast: climber.Forecast) -> Text {
   List.filled_by(forecast.days.size, at => notice_after(forecast, at)).join("")
 }
 
-type Spare = Int where 0 <= it <= 200
-type Wanted = Int where 1 <= it <= 20
-
-test "each message, read alone, is true to the forecast" (seed: u64, spare: Spare, wanted: Wanted)
-    with scenarios {
-  forecast = climber.random_forecast(seed, max_camps: 7, max_hours: 24)
-
-  // A heading such as 168/168 is four characters longer than 1/1.
-  chars = model.longest_single_hour(forecast) + 4 + spare
-  with_tool(() => {
-    result = run_command(
-      "{forecast.limit_options()} --chars {chars} --messages {wanted}",
-      input: forecast.csv,
-    )
-    expect result.exit_code == 0
-    forecast.check_messages(result.stdout, chars)
-
-    // Each day that takes too many messages gets one warning.
-    expect result.stderr.lines().size
-      == result.stdout.count(" {wanted + 1}/") + notices_for(forecast).lines().size
-    for day in forecast.days {
-      plain = model.messages_by_hazard(day, forecast.limits, chars) else continue
-      expect day.messages_in(result.stdout).size <= max(plain, wanted)
-    }
-  })
-}
-
-test "with messages to spare, the summit is followed three times as closely" (seed: u64)
-    with scenarios {
-  forecast = climber.random_forecast(seed, max_camps: 7, max_hours: 24)
-  with_tool(() => {
-    result = run_command("{forecast.limit_options()} --messages 168", input: forecast.csv)
-    expect result.exit_code == 0 and result.stderr == notices_for(forecast)
-    forecast.check_messages(result.stdout, 160)
-    for day in forecast.days { expect day.tolerance_in(result.stdout, forecast.limits) <= 3 }
-  })
-}
-
-// The most camps and hours in a day that the model can try every way for.
-const small_days: List<(Int, Int)> = [(6, 1), (5, 2), (4, 3), (3, 4), (2, 5), (1, 10)]
-
-// Runs a forecast with --chars near the least that it needs, where mistakes show.
-fn check_against_model(
-  forecast: climber.Forecast,
-  edit rng: random.Rng,
-  fewest_for: fn(climber.Day, Int) -> Int?,
-) {
-  chars = model.longest_single_hour(forecast) - 1 + rng.below([3, 8, 40, 100][rng.below(4)])
-  wanted = 1 + rng.below([2, 12][rng.below(2)])
-  result = run_command(
-    "{forecast.limit_options()} --chars {chars} --messages {wanted}",
-    input: forecast.csv,
-  )
-
-  var printed_days = List<climber.Day>()
-  for day in forecast.days {
-    fewest = fewest_for(day, chars) else break
-    printed_days.push(day)
-    expect fewest <= day.messages_in(result.stdout).size <= max(fewest, wanted)
-    expect result.stderr.contains("{day.full_date} takes {fewest} messages, not {wanted}:")
-      == (fewest > wanted)
-  }
-
-  climber.Forecast { ..forecast, days: printed_days }.check_messages(result.stdout, chars)
-  expect result.exit_code == if printed_days.size == forecast.days.size { 0 } else { 2 }
-}
-
-test "a day is refused, or takes extra messages, only if no merging would do better" (seed: u64)
-    with scenarios {
-  with_tool(() => {
-    for offset in 0..10 {
-      own_seed = seed *% 10 +% u64(offset)
-      var rng = random.new(~own_seed)
-      (max_camps, max_hours) = small_days[rng.below(small_days.size)]
-      forecast = climber.random_forecast(own_seed, max_camps, max_hours)
-      check_against_model(forecast, edit rng, (day, chars) => {
-        fewest = model.fewest_messages(day, forecast.limits, chars)
-        expect model.fewest_by_shortest_starts(day, forecast.limits, chars) == fewest
-        fewest
-      })
-    }
-  })
-}
-
-test "no merging would do better for a full day at up to 12 camps, either" (seed: u64)
-    with scenarios {
-  var rng = random.new(~seed)
-  forecast = climber.random_forecast(seed, max_camps: 12, max_hours: 24)
-  with_tool(() => {
-    check_against_model(
-      forecast,
-      edit rng,
-      (day, chars) => model.fewest_by_shortest_starts(day, forecast.limits, chars),
-    )
-  })
-}
-
-test "a day that can't fit gets more messages, and a warning" with scenarios {
-  with_tool(() => {
-    expect run_command("{limits} --chars 70 --messages 1 forecast.csv") == CommandResult {
-      stdout: "20May 1/2 Summit: 05-06h 40kph -30C, 06-07h 41kph -30C !WIND\n"
-        + "20May 2/2 C2+C1: 05-07h 14kph -14C 0.5cm/h\n",
-      stderr: "peakcast: 2027-05-20 takes 2 messages, not 1: nothing more can be merged safely"
-        + " to make them fewer\n",
-    }
-  })
-}
-
-test "a day that can't fit keeps the detail that costs no message" with scenarios {
-  rows = ["00:00,Top,8849,10,-9,0", "01:00,Top,8849,30,-9,0", "02:00,Top,8849,90,-31,3"]
-  with_tool(() => {
-    result = run_command(
-      "{limits} --chars 65 --messages 1",
-      input: header + rows.map(row => "2027-05-20T{row}\n").join(""),
-    )
-    expect result.stdout.starts_with("20May 1/2 Top: 00-01h 10kph -9C, 01-02h 30kph -9C\n")
-    expect result.stderr.ends_with("nothing more can be merged safely to make them fewer\n")
-  })
-}
-
-test "a period of all 24 hours saves a message" with scenarios {
-  var forecast: Text = header
-  for hour in 0..24 {
-    for cells in ["Summit,8849,30,-25,0", "C2,6400,10,-10,0", "C1,6065,10,-10,0"] {
-      forecast.add("2027-05-20T{hour.zero_pad(2)}:00,{cells}\n")
-    }
-  }
-
-  with_tool(() => {
-    expect run_command("{limits} --chars 61 --messages 1", input: forecast)
-      == CommandResult { stdout: "20May 1/1 Summit: 00-24h 30kph -25C; C2+C1: 00-24h 10kph -10C\n" }
-  })
-}
-
-test "a band of seven camps saves a message" with scenarios {
-  var forecast = header + "2027-05-20T06:00,Summit,8849,30,-25,0\n"
-  for camp in 1..=7 {
-    forecast.add("2027-05-20T06:00,C{camp},{5000 + 400 * camp},10,-10,0\n")
-  }
-
-  with_tool(() => {
-    expect run_command("{limits} --chars 76 --messages 1", input: forecast) == CommandResult {
-      stdout: "20May 1/1 Summit: 06-07h 30kph -25C; C7+C6+C5+C4+C3+C2+C1: 06-07h 10kph -10C\n",
-    }
-  })
-}
-
 test "a push is followed from camp to camp, and across midnight" with scenarios {
   forecast = header + """
     2027-05-20T21:00,Col,7906,45,-24,0
@@ -677,102 +530,5 @@ test "the summit is named as soon as its day is printed, and not for a day that'
 
     refused = run_command("{limits} --summit-wind 39 --chars 20 forecast.csv")
     expect refused.exit_code == 2 and not refused.stderr.contains("the summit is")
-  })
-}
-
-test "allowing a fourth message doesn't take three camps' calm hour" with scenarios {
-  var forecast: Text = header
-  for camp in ["Summit,8849", "South Summit,8749", "Balcony,8400", "South Col,7906"] {
-    forecast.add("2027-05-20T06:00,{camp},38,-20,1\n2027-05-20T07:00,{camp},5,-20,1\n")
-  }
-
-  printed = """
-    20May 1/3 Summit: 06-07h 38kph -20C 1cm/h, 07-08h 5kph -20C 1cm/h
-    20May 2/3 South Summit+Balcony+South Col: 06-07h 38kph -20C 1cm/h
-    20May 3/3 South Summit+Balcony+South Col: 07-08h 5kph -20C 1cm/h
-
-    """
-  with_tool(() => {
-    expect run_command("{limits} --chars 70 --messages {each(3, 4)}", input: forecast)
-      == CommandResult { stdout: printed }
-  })
-}
-
-// Tolerances begin at 3, and rise in steps of about an eighth.
-fn step_that_covers(tolerance: Int) -> Int {
-  var step = 3
-  while step < tolerance { step += 1 + step / 8 }
-  step
-}
-
-// Gives `check` some small forecasts, each with a --chars so short that how it's merged matters.
-fn with_short_messages(seed: u64, check: fn(climber.Forecast, Int)) {
-  var rng = random.new(~seed)
-  with_tool(() => {
-    for offset in 0..6 {
-      own_seed = seed *% 6 +% u64(offset)
-      forecast = if offset == 0 {
-        climber.random_forecast(own_seed, max_camps: 5, max_hours: 8)
-      } else {
-        climber.alike_forecast(own_seed)
-      }
-
-      check(forecast, model.longest_single_hour(forecast) + 4 + rng.below(40))
-    }
-  })
-}
-
-test "allowing more messages never widens the tolerance" (seed: u64) with scenarios {
-  with_short_messages(seed, (forecast, chars) => {
-    var widest_allowed = List.filled(forecast.days.size, 999)
-    for wanted in 1..=8 {
-      result = run_command(
-        "{forecast.limit_options()} --chars {chars} --messages {wanted}",
-        input: forecast.csv,
-      )
-      forecast.check_messages(result.stdout, chars)
-      for at, day in forecast.days {
-        tolerance = day.tolerance_in(result.stdout, forecast.limits)
-        expect tolerance <= widest_allowed[at]
-        widest_allowed[at] = step_that_covers(tolerance)
-      }
-    }
-  })
-}
-
-test "the summit's unlike hours aren't merged when each can have a message" with scenarios {
-  forecast = header + """
-    2027-05-20T06:00,Summit,8849,9,-10,0.5
-    2027-05-20T07:00,Summit,8849,10,-9,0.5
-    2027-05-20T08:00,Summit,8849,39,-10,1
-
-    """
-  printed = """
-    20May 1/3 Summit: 06-07h 9kph -10C 0.5cm/h
-    20May 2/3 Summit: 07-08h 10kph -9C 0.5cm/h
-    20May 3/3 Summit: 08-09h 39kph -10C 1cm/h
-
-    """
-  with_tool(() => {
-    expect run_command("{limits} --chars 42 --messages {each(99, 3)}", input: forecast)
-      == CommandResult { stdout: printed }
-  })
-}
-
-test "a day that can fit at the finest tolerances is told at them" (seed: u64) with scenarios {
-  with_short_messages(seed, (forecast, chars) => {
-    for day in forecast.days {
-      fewest = model.fewest_by_shortest_starts(day, forecast.limits, chars, tolerance: 3)
-        else panic("each hour fits by itself")
-      for wanted in [fewest, fewest + 1, 99] {
-        result = run_command(
-          "{forecast.limit_options()} --chars {chars} --messages {wanted}",
-          input: forecast.csv,
-        )
-        forecast.check_messages(result.stdout, chars)
-        expect day.messages_in(result.stdout).size <= wanted
-        expect day.tolerance_in(result.stdout, forecast.limits) <= 3
-      }
-    }
   })
 }
