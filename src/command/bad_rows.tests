@@ -45,6 +45,56 @@ test "damaged input is read or refused, and nothing panics" (position: u16, new_
   })
 }
 
+test "a forecast that's sorted by camp fails, after part of a day is printed" with scenarios {
+  forecast = header + """
+    2027-05-20T06:00,Col,7906,20,-20,0
+    2027-05-21T06:00,Col,7906,20,-20,0
+    2027-05-20T06:00,Summit,8849,90,-25,0
+
+    """
+  with_tool(() => {
+    expect run_command(limits, input: forecast) == refusal(
+      1,
+      "line 4: this row comes after rows for 2027-05-21; sort the forecast by date",
+      "20May 1/1 Col: 06-07h 20kph -20C\n",
+    )
+  })
+}
+
+test "a mistyped year in the last row makes a second set of messages" with scenarios {
+  forecast = header + """
+    2027-05-20T06:00,Summit,8849,30,-20,0
+    2028-05-20T07:00,Summit,8849,50,-20,0
+
+    """
+  with_tool(() => {
+    expect run_command(limits, input: forecast) == CommandResult {
+      stdout: "20May 1/1 Summit: 06-07h 30kph -20C\n20May 1/1 Summit: 07-08h 50kph -20C !WIND\n",
+    }
+  })
+}
+
+test "a time with a zone is refused" with scenarios {
+  forecast = header + "2027-05-20T06:00+05:45,Summit,8849,30,-20,0\n"
+  with_tool(() => {
+    expect run_command("{limits} -", input: forecast)
+      == refusal(1, "line 2: time has to be a whole hour with no zone, such as 2027-05-20T06:00")
+  })
+}
+
+test "a figure's 17th digit can take it beyond a limit" with scenarios {
+  forecast = header + """
+    2027-05-20T06:00,Summit,8849,30,-20,2
+    2027-05-20T07:00,Summit,8849,30,-20,2.0000000000000004
+
+    """
+  with_tool(() => {
+    expect run_command(limits, input: forecast) == CommandResult {
+      stdout: "20May 1/1 Summit: 06-07h 30kph -20C 2cm/h, 07-08h 30kph -20C 2.1cm/h !SNOW\n",
+    }
+  })
+}
+
 test "a mark for a missing altitude doesn't change which camp is the summit" with scenarios {
   options = "{limits} --chars 70 --messages 1"
   with_tool(() => {
@@ -144,6 +194,20 @@ test "ditto marks in a column of notes don't hide a storm" with scenarios {
     2027-05-20T06:00,Top,8849,9,-9,0,"
     2027-05-20T07:00,Top,8849,120,-9,0,"
     2027-05-20T08:00,Top,8849,9,-9,0,model
+    """
+  with_tool(() => {
+    expect run_command(limits, input: forecast)
+      == refusal(1, "line 3: a quote isn't closed until a later row")
+  })
+}
+
+test "ditto marks don't hide the last row either" with scenarios {
+  forecast = """
+    time,camp,altitude_m,wind_kph,temp_c,snow_cm,source
+    2027-05-20T05:00,Summit,8849,9,-9,0,model
+    2027-05-20T06:00,Summit,8849,9,-9,0,"
+    2027-05-20T07:00,Summit,8849,120,-9,0,"
+
     """
   with_tool(() => {
     expect run_command(limits, input: forecast)

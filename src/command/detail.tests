@@ -2,7 +2,7 @@
 import random
 import server/scenarios { CommandResult, run_command }
 import /src/climber
-import /src/main { header, limits, notices_for, with_tool }
+import /src/main { header, limits, morning_rows, notices_for, with_tool }
 import /src/model
 
 // Tolerances begin at 3, and rise in steps of about an eighth.
@@ -37,6 +37,18 @@ test "with messages to spare, the summit is followed three times as closely" (se
     expect result.exit_code == 0 and result.stderr == notices_for(forecast)
     forecast.check_messages(result.stdout, 160)
     for day in forecast.days { expect day.tolerance_in(result.stdout, forecast.limits) <= 3 }
+  })
+}
+
+test "when room is short, the summit keeps its hours and a lower camp doesn't" with scenarios {
+  winds = [10, 20, 30]
+  forecast =
+    header + morning_rows("Summit", 8849, -20, winds) + morning_rows("Col", 7906, -20, winds)
+  with_tool(() => {
+    expect run_command("{limits} --chars 97 --messages 1", input: forecast) == CommandResult {
+      stdout: "20May 1/1 Summit: 06-07h 10kph -20C, 07-08h 20kph -20C, 08-09h 30kph -20C; "
+        + "Col: 06-09h 30kph -20C\n",
+    }
   })
 }
 

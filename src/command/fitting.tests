@@ -2,7 +2,7 @@
 import random
 import server/scenarios { CommandResult, run_command }
 import /src/climber
-import /src/main { header, limits, notices_for, with_tool }
+import /src/main { header, limits, notices_for, refusal, with_tool }
 import /src/model
 
 type Spare = Int where 0 <= it <= 200
@@ -96,6 +96,21 @@ test "a day that can't fit gets more messages, and a warning" with scenarios {
       stderr: "peakcast: 2027-05-20 takes 2 messages, not 1: nothing more can be merged safely"
         + " to make them fewer\n",
     }
+  })
+}
+
+test "a day that's too long for --chars stops the run, after the days before it" with scenarios {
+  forecast = header + """
+    2027-05-20T06:00,Summit,8849,40,-30,0
+    2027-05-21T06:00,Summit,8849,41,-30,0
+
+    """
+  with_tool(() => {
+    expect run_command("{limits} --chars 40", input: forecast) == refusal(
+      2,
+      "2027-05-21: \"Summit: 06-07h 41kph -30C !WIND\" and its heading don't fit in --chars 40",
+      "20May 1/1 Summit: 06-07h 40kph -30C\n",
+    )
   })
 }
 

@@ -16,6 +16,18 @@ test "reads a file or standard input" with scenarios {
   })
 }
 
+test "a spreadsheet's columns may be in any order, with a note of two lines" with scenarios {
+  sheet = "\u{feff}camp,note,snow_cm,temp_c,wind_kph,altitude_m,time\r\n"
+    + "Col,,0,-20,12,7906,2027-05-20 06:00\r\n"
+    + "Summit,\"gusty, then\r\ncalm\",0.25,-24.5,38.2,8849,2027-05-20 06:00\r\n"
+  with_tool(() => {
+    scenarios.write_file("sheet.csv", sheet)
+    expect run_command("{limits} sheet.csv") == CommandResult {
+      stdout: "20May 1/1 Summit: 06-07h 39kph -25C 0.3cm/h; Col: 06-07h 12kph -20C\n",
+    }
+  })
+}
+
 test "each day has its own messages" with scenarios {
   with_tool(() => {
     expect run_command(limits, input: first_day + next_row)
