@@ -1,13 +1,6 @@
-import ./weather { Weather }
+import ./samples { camp }
 
 const limits = TeamLimits { max_wind: 40, summit_wind: 40, min_temperature: -30, max_snow: 2.0 }
-
-// A camp whose forecast begins with these winds, and has no hours after them.
-fn camp(name: Str, winds: [Int]) -> Camp {
-  var hours: [Weather?; hours_per_day] = [none; hours_per_day]
-  for hour, wind in winds { hours[hour] = Weather { wind, temperature: -20, snow: 0.0 } }
-  Camp { name, altitude: 0.0, hours }
-}
 
 // Lists each band's camps and the wind in each of its periods.
 fn outline(camps: [Camp], summit: Tolerance, below: Tolerance, name_room: Int = 99) -> Text {

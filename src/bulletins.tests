@@ -1,20 +1,12 @@
-import time
 import ./days { Camp }
+import ./samples { camp, day_at }
 import ./weather { Weather, Wind }
 
 const limits = TeamLimits { max_wind: 60, summit_wind: 60, min_temperature: -30, max_snow: 2.0 }
 
-// A camp whose forecast begins with these winds, and has no hours after them.
-fn camp(name: Str, winds: [Int]) -> Camp {
-  var hours: [Weather?; hours_per_day] = [none; hours_per_day]
-  for hour, wind in winds { hours[hour] = Weather { wind, temperature: -20, snow: 0.0 } }
-  Camp { name, altitude: 0.0, hours }
-}
-
 fn composed(camps: [Camp], max_chars: Int, wanted_messages: Int, summit_wind: Wind = 60) -> Text {
-  day = Day { date: time.Date { year: 2027, month: 5, day: 20 }, camps }
   settings = Settings { limits: TeamLimits { ..limits, summit_wind }, max_chars, wanted_messages }
-  compose(day, settings).messages.map(message => message.text).join("\n")
+  compose(day_at(camps), settings).messages.map(message => message.text).join("\n")
 }
 
 const same_rise: List<Camp> = [camp("Top", [10, 20, 30]), camp("C1", [10, 20, 30])]

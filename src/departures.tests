@@ -1,4 +1,5 @@
 import ./days { Camp }
+import ./samples
 import ./weather { Weather }
 
 const limits = TeamLimits { max_wind: 40, summit_wind: 40, min_temperature: -30, max_snow: 2.0 }
@@ -7,11 +8,11 @@ const limits = TeamLimits { max_wind: 40, summit_wind: 40, min_temperature: -30,
 fn day_of(date: Str, rows: [(Str, Int, Int)]) -> Day {
   var camps = Map<Text, Camp>()
   for (name, hour, wind) in rows {
-    edit camp = camps.get_or_insert(name, Camp { name, altitude: 0.0, hours: [none; 24] })
+    edit camp = camps.get_or_insert(name, samples.camp(name, []))
     camp.hours[hour] = Weather { wind, temperature: -10, snow: 0.0 }
   }
 
-  Day { date: time.Date.parse(date) else panic("that's a date"), camps: camps.values() }
+  samples.day_at(camps.values(), date)
 }
 
 fn leaving(route: Str, day: Day) -> Departures {

@@ -1,17 +1,12 @@
-import ./days { Camp }
 import ./messages { TooLong }
-import ./weather { TeamLimits, Weather }
+import ./samples { camp, day_at }
+import ./weather { TeamLimits }
 
 const limits = TeamLimits { max_wind: 40, summit_wind: 40, min_temperature: -30, max_snow: 2.0 }
 
 // The messages for a push of one hour at Top, which has these winds from midnight on.
 fn composed(winds: [Int], max_chars: Int) -> List<Text> {
-  var top = Camp { name: "Top", altitude: 8849.0, hours: [none; 24] }
-  for hour, wind in winds {
-    top.hours[hour] = Weather { wind, temperature: -9, snow: 0.0 }
-  }
-
-  day = Day { date: time.Date { year: 2027, month: 5, day: 20 }, camps: [top] }
+  day = day_at([camp("Top", winds, temperature: -9)])
   departures = Departures.new(routes.read("Top:1") else panic("that's a route"), day)
   compose(departures, none, Settings { limits, max_chars, wanted_messages: 1 }).messages
     .map(message => message.text)

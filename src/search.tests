@@ -1,19 +1,13 @@
 import ./messages
 import ./reports
+import ./samples { camp, day_at }
 import ./weather { Weather }
 
 const limits = TeamLimits { max_wind: 40, summit_wind: 40, min_temperature: -30, max_snow: 2.0 }
 const widest = Detail { summit: 999, below: 999 }
 
-// A camp whose forecast begins with these winds, and has no hours after them.
-fn camp(name: Str, winds: [Int]) -> Camp {
-  var hours: [Weather?; hours_per_day] = [none; hours_per_day]
-  for hour, wind in winds { hours[hour] = Weather { wind, temperature: -20, snow: 0.0 } }
-  Camp { name, altitude: 0.0, hours }
-}
-
 fn planned(camps: [Camp], max_chars: Int, detail: Detail = widest) -> Text? {
-  day = Day { date: time.Date { year: 2027, month: 5, day: 20 }, camps }
+  day = day_at(camps)
   plan = try fewest_messages(day, limits, detail, max_chars)
   packed = messages.pack(day.date, reports.entries_for(plan.bands, camps, limits), max_chars)
   expect packed.size == plan.messages
