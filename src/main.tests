@@ -2,7 +2,7 @@
 // there has one subject.
 import random
 import server/scenarios { CommandResult }
-import ./climber
+import ./forecasts { Forecast }
 
 pub const limits = "--max-wind 40 --min-temp -30 --max-snow 2"
 pub const header = "time,camp,altitude_m,wind_kph,temp_c,snow_cm\n"
@@ -84,7 +84,7 @@ pub fn summit_notice(date: Str, camp: Str) -> Text {
 }
 
 // What the adviser has to be told after the forecast's day at this position, if anything.
-pub fn notice_after(forecast: climber.Forecast, at: Int) -> Text {
+pub fn notice_after(forecast: Forecast, at: Int) -> Text {
   day = forecast.days[at]
   summit = day.camps[0].name
   is_stricter = forecast.limits.at(0).wind < forecast.limits.general.wind
@@ -92,6 +92,6 @@ pub fn notice_after(forecast: climber.Forecast, at: Int) -> Text {
   if is_stricter and is_new { summit_notice(day.full_date, summit) } else { "" }
 }
 
-pub fn notices_for(forecast: climber.Forecast) -> Text {
+pub fn notices_for(forecast: Forecast) -> Text {
   List.filled_by(forecast.days.size, at => notice_after(forecast, at)).join("")
 }

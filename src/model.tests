@@ -1,6 +1,7 @@
 // Tries the safe ways to merge a day, writes each one out, and counts its messages. It's written
 // from the README alone, and nothing here calls the program's code.
-import ./climber { Camp, Day, Figures, Forecast, Limits }
+import ./climber
+import ./forecasts { Camp, Day, Figures, Forecast, Limits }
 
 // A band's names, one of its periods, and the tolerance that it would need at the summit.
 data Entry { names: Text, period: Text, spread: Int }

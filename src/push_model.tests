@@ -2,7 +2,8 @@
 // the tickets' words and the notes' rules alone, and nothing here calls the program's code.
 import random
 import time
-import ./climber { Camp, Day, Figures, Forecast, number, pick }
+import ./climber { number }
+import ./forecasts { Camp, Day, Figures, Forecast, pick }
 import ./model { marks }
 
 pub data Push { legs: List<(Text, Int)>, forecast: Forecast }
@@ -24,7 +25,7 @@ pub fn random_push(seed: u64) -> Push {
     snow: 10 * pick(edit rng, [3, 20, 100]),
   }
 
-  limits = climber.with_random_summit_wind(general, edit rng)
+  limits = forecasts.with_random_summit_wind(general, edit rng)
   beyond_percent = pick(edit rng, [0, 1, 3, 20])
   missing_percent = pick(edit rng, [0, 0, 2, 30])
   var date = time.Date.parse(first_dates[rng.below(first_dates.size)]) else panic("that's a date")
@@ -47,7 +48,7 @@ pub fn random_push(seed: u64) -> Push {
       camps.push(camp)
     }
 
-    var lines = climber.csv_lines("{date}", camps, edit rng)
+    var lines = forecasts.csv_lines("{date}", camps, edit rng)
     rng.shuffle(edit lines)
     csv.add(lines.join(""))
     shown_date = "{date.day}{time.month_names[date.month - 1][..3]}"

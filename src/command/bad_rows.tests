@@ -1,7 +1,7 @@
 // What a mistake in the forecast does to a run, and how it's reported.
 import random
 import server/scenarios { CommandResult, run_command, start_command }
-import /src/climber
+import /src/forecasts
 import /src/main {
   as_csv, first_day, first_message, header, limits, next_row, refusal, with_notes, with_tool,
 }
@@ -163,7 +163,7 @@ test "a mistake in the header is reported there, and not at the first row" with 
 
 test "a mistake is reported at the line where its row begins" (seed: u64) with scenarios {
   var rng = random.new(~seed)
-  forecast = climber.random_forecast(seed, max_camps: 3, max_hours: 4)
+  forecast = forecasts.random_forecast(seed, max_camps: 3, max_hours: 4)
   var table = with_notes(forecast.csv, rng.below(7), edit rng)
   at = 1 + rng.below(table.size - 1)
   match rng.below(4) {
@@ -218,7 +218,7 @@ test "ditto marks don't hide the last row either" with scenarios {
 test "notes change no message, and stray quotes in them never lose a row" (seed: u64)
     with scenarios {
   var rng = random.new(~seed)
-  forecast = climber.random_forecast(seed, max_camps: 3, max_hours: 4)
+  forecast = forecasts.random_forecast(seed, max_camps: 3, max_hours: 4)
   column = rng.below(7)
   var table = with_notes(forecast.csv, column, edit rng)
   with_tool(() => {

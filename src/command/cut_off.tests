@@ -1,7 +1,8 @@
 // A forecast that's cut off, as by a broken download, mustn't make the weather look milder.
 import random
 import server/scenarios { CommandResult, run_command }
-import /src/climber
+import /src/climber { check_messages, messages_in }
+import /src/forecasts
 import /src/main { as_csv, cut_short, header, limits, notices_for, refusal, with_notes, with_tool }
 import /src/push_model
 
@@ -42,7 +43,7 @@ test "a byte-order mark isn't taken for a newline" with scenarios {
 test "wherever a forecast is cut off, what's sent is true to the whole one" (seed: u64)
     with scenarios {
   var rng = random.new(~seed)
-  forecast = climber.random_forecast(seed, max_camps: 3, max_hours: 3)
+  forecast = forecasts.random_forecast(seed, max_camps: 3, max_hours: 3)
   turn = rng.below(7)
   ending = if rng.below(2) == 0 { "\n" } else { "\r\n" }
   rows = with_notes(forecast.csv, rng.below(7), edit rng)
@@ -65,7 +66,7 @@ test "wherever a forecast is cut off, what's sent is true to the whole one" (see
         run_command("{options} cut.csv")
       }
 
-      ended.check_messages(result.stdout, 160)
+      check_messages(ended, result.stdout, 160)
       problem = if cut.ends_with("\n") { "a quote isn't closed" } else { cut_short }
       refused = refusal(1, "line {1 + before.count("\n")}: {problem}", result.stdout)
       expect result == CommandResult { ..refused, stderr: notices_for(ended) + refused.stderr }
@@ -73,7 +74,7 @@ test "wherever a forecast is cut off, what's sent is true to the whole one" (see
 
     // A cut between rows can't be told from a short forecast.
     short = run_command(options, input: before + rows[at])
-    forecast.first_rows(at).check_messages(short.stdout, 160)
+    check_messages(forecast.first_rows(at), short.stdout, 160)
     expect short.exit_code == if at == 0 { 1 } else { 0 }
   })
 }
@@ -96,7 +97,7 @@ test "wherever a forecast is cut off, each GO is true to the whole one" (seed: u
       begun = push.forecast.days.filter(day => before.contains(day.full_date))
       var sent = ""
       for done, day in begun[..begun.size - 1] {
-        for message in day.messages_in(between_rows.stdout) {
+        for message in messages_in(day, between_rows.stdout) {
           if done < begun.size - 2 or not message.contains(" PUSH ") { sent.add("{message}\n") }
         }
       }

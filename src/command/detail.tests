@@ -1,7 +1,8 @@
 // How much detail a day keeps in the room that it has.
 import random
 import server/scenarios { CommandResult, run_command }
-import /src/climber
+import /src/climber { check_messages, messages_in, tolerance_in }
+import /src/forecasts
 import /src/main { header, limits, morning_rows, notices_for, with_tool }
 import /src/model
 
@@ -13,15 +14,15 @@ fn step_that_covers(tolerance: Int) -> Int {
 }
 
 // Gives `check` some small forecasts, each with a --chars so short that how it's merged matters.
-fn with_short_messages(seed: u64, check: fn(climber.Forecast, Int)) {
+fn with_short_messages(seed: u64, check: fn(forecasts.Forecast, Int)) {
   var rng = random.new(~seed)
   with_tool(() => {
     for offset in 0..6 {
       own_seed = seed *% 6 +% u64(offset)
       forecast = if offset == 0 {
-        climber.random_forecast(own_seed, max_camps: 5, max_hours: 8)
+        forecasts.random_forecast(own_seed, max_camps: 5, max_hours: 8)
       } else {
-        climber.alike_forecast(own_seed)
+        forecasts.alike_forecast(own_seed)
       }
 
       check(forecast, model.longest_single_hour(forecast) + 4 + rng.below(40))
@@ -31,12 +32,14 @@ fn with_short_messages(seed: u64, check: fn(climber.Forecast, Int)) {
 
 test "with messages to spare, the summit is followed three times as closely" (seed: u64)
     with scenarios {
-  forecast = climber.random_forecast(seed, max_camps: 7, max_hours: 24)
+  forecast = forecasts.random_forecast(seed, max_camps: 7, max_hours: 24)
   with_tool(() => {
     result = run_command("{forecast.limit_options()} --messages 168", input: forecast.csv)
     expect result.exit_code == 0 and result.stderr == notices_for(forecast)
-    forecast.check_messages(result.stdout, 160)
-    for day in forecast.days { expect day.tolerance_in(result.stdout, forecast.limits) <= 3 }
+    check_messages(forecast, result.stdout, 160)
+    for day in forecast.days {
+      expect tolerance_in(day, result.stdout, forecast.limits) <= 3
+    }
   })
 }
 
@@ -81,9 +84,9 @@ test "a day that can fit at the finest tolerances is told at them" (seed: u64) w
           "{forecast.limit_options()} --chars {chars} --messages {wanted}",
           input: forecast.csv,
         )
-        forecast.check_messages(result.stdout, chars)
-        expect day.messages_in(result.stdout).size <= wanted
-        expect day.tolerance_in(result.stdout, forecast.limits) <= 3
+        check_messages(forecast, result.stdout, chars)
+        expect messages_in(day, result.stdout).size <= wanted
+        expect tolerance_in(day, result.stdout, forecast.limits) <= 3
       }
     }
   })
@@ -115,9 +118,9 @@ test "allowing more messages never widens the tolerance" (seed: u64) with scenar
         "{forecast.limit_options()} --chars {chars} --messages {wanted}",
         input: forecast.csv,
       )
-      forecast.check_messages(result.stdout, chars)
+      check_messages(forecast, result.stdout, chars)
       for at, day in forecast.days {
-        tolerance = day.tolerance_in(result.stdout, forecast.limits)
+        tolerance = tolerance_in(day, result.stdout, forecast.limits)
         expect tolerance <= widest_allowed[at]
         widest_allowed[at] = step_that_covers(tolerance)
       }

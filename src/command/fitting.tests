@@ -1,7 +1,8 @@
 // A day's messages are true to the forecast, and fit --chars and --messages whenever they can.
 import random
 import server/scenarios { CommandResult, run_command }
-import /src/climber
+import /src/climber { check_messages, messages_in }
+import /src/forecasts
 import /src/main { header, limits, notices_for, refusal, with_tool }
 import /src/model
 
@@ -13,9 +14,9 @@ const small_days: List<(Int, Int)> = [(6, 1), (5, 2), (4, 3), (3, 4), (2, 5), (1
 
 // Runs a forecast with --chars near the least that it needs, where mistakes show.
 fn check_against_model(
-  forecast: climber.Forecast,
+  forecast: forecasts.Forecast,
   edit rng: random.Rng,
-  fewest_for: fn(climber.Day, Int) -> Int?,
+  fewest_for: fn(forecasts.Day, Int) -> Int?,
 ) {
   chars = model.longest_single_hour(forecast) - 1 + rng.below([3, 8, 40, 100][rng.below(4)])
   wanted = 1 + rng.below([2, 12][rng.below(2)])
@@ -24,22 +25,22 @@ fn check_against_model(
     input: forecast.csv,
   )
 
-  var printed_days = List<climber.Day>()
+  var printed_days = List<forecasts.Day>()
   for day in forecast.days {
     fewest = fewest_for(day, chars) else break
     printed_days.push(day)
-    expect fewest <= day.messages_in(result.stdout).size <= max(fewest, wanted)
+    expect fewest <= messages_in(day, result.stdout).size <= max(fewest, wanted)
     expect result.stderr.contains("{day.full_date} takes {fewest} messages, not {wanted}:")
       == (fewest > wanted)
   }
 
-  climber.Forecast { ..forecast, days: printed_days }.check_messages(result.stdout, chars)
+  check_messages(forecasts.Forecast { ..forecast, days: printed_days }, result.stdout, chars)
   expect result.exit_code == if printed_days.size == forecast.days.size { 0 } else { 2 }
 }
 
 test "each message, read alone, is true to the forecast" (seed: u64, spare: Spare, wanted: Wanted)
     with scenarios {
-  forecast = climber.random_forecast(seed, max_camps: 7, max_hours: 24)
+  forecast = forecasts.random_forecast(seed, max_camps: 7, max_hours: 24)
 
   // A heading such as 168/168 is four characters longer than 1/1.
   chars = model.longest_single_hour(forecast) + 4 + spare
@@ -49,14 +50,14 @@ test "each message, read alone, is true to the forecast" (seed: u64, spare: Spar
       input: forecast.csv,
     )
     expect result.exit_code == 0
-    forecast.check_messages(result.stdout, chars)
+    check_messages(forecast, result.stdout, chars)
 
     // Each day that takes too many messages gets one warning.
     expect result.stderr.lines().size
       == result.stdout.count(" {wanted + 1}/") + notices_for(forecast).lines().size
     for day in forecast.days {
       plain = model.messages_by_hazard(day, forecast.limits, chars) else continue
-      expect day.messages_in(result.stdout).size <= max(plain, wanted)
+      expect messages_in(day, result.stdout).size <= max(plain, wanted)
     }
   })
 }
@@ -121,7 +122,7 @@ test "a day is refused, or takes extra messages, only if no merging would do bet
       own_seed = seed *% 10 +% u64(offset)
       var rng = random.new(~own_seed)
       (max_camps, max_hours) = small_days[rng.below(small_days.size)]
-      forecast = climber.random_forecast(own_seed, max_camps, max_hours)
+      forecast = forecasts.random_forecast(own_seed, max_camps, max_hours)
       check_against_model(forecast, edit rng, (day, chars) => {
         fewest = model.fewest_messages(day, forecast.limits, chars)
         expect model.fewest_by_shortest_starts(day, forecast.limits, chars) == fewest
@@ -134,7 +135,7 @@ test "a day is refused, or takes extra messages, only if no merging would do bet
 test "no merging would do better for a full day at up to 12 camps, either" (seed: u64)
     with scenarios {
   var rng = random.new(~seed)
-  forecast = climber.random_forecast(seed, max_camps: 12, max_hours: 24)
+  forecast = forecasts.random_forecast(seed, max_camps: 12, max_hours: 24)
   with_tool(() => {
     check_against_model(
       forecast,

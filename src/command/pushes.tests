@@ -1,6 +1,7 @@
 // The messages that say when to leave on the route in --push.
 import random
 import server/scenarios { CommandResult, becomes_true, run_command, start_command }
+import /src/climber { messages_in }
 import /src/main { cut_short, header, limits, notice_after, refusal, with_tool }
 import /src/model
 import /src/push_model
@@ -236,7 +237,7 @@ test "with --push, a day's own messages are as without it, and the model's follo
     var expected = CommandResult {}
     result = run_command("{options} {push.option()}", input: push.forecast.csv)
     for at, day in days {
-      expected.stdout.add(day.messages_in(plain.stdout).join("\n") + "\n")
+      expected.stdout.add(messages_in(day, plain.stdout).join("\n") + "\n")
       expected.stderr.add(notice_after(push.forecast, at))
       for camp in push.missing_camps(day) { expected.stderr.add(missing_camp(day.full_date, camp)) }
       messages = push.messages(day, chars) else {
