@@ -6,8 +6,8 @@ import ./forecasts { Camp, Day, Figures, Forecast, Limits }
 // A band's names, one of its periods, and the tolerance that it would need at the summit.
 data Entry { names: Text, period: Text, spread: Int }
 
-// Tries every way, so the day has to be small. Returns none if no way fits in messages of this
-// size.
+// Tries every way, so the day has to be small. It's the check on `fewest_by_shortest_starts`, which
+// takes the same shortcut as the program. Returns none if no way fits in messages of this size.
 pub fn fewest_messages(day: Day, limits: Limits, max_chars: Int) -> Int? {
   layouts(day.camps, 0, limits)
     .filter_map(entries => message_count(day.date, entries, max_chars))
@@ -165,25 +165,6 @@ fn keep_shorter(edit shortest: Map<Int, Written>, at: Int, written: Written) {
   }
 
   shortest[at] = written
-}
-
-// One of the ways, for a day that's too large to try them all: each camp by itself, with a new
-// period only where it has to have one.
-pub fn messages_by_hazard(day: Day, limits: Limits, max_chars: Int) -> Int? {
-  var entries = List<Entry>()
-  for place, camp in day.camps {
-    var start = 0
-    for end in 1..=24 {
-      if end < 24 and merged_entry([camp], start, end + 1, limits.at(place)) is not none {
-        continue
-      }
-
-      if merged_entry([camp], start, end, limits.at(place)) is some(entry) { entries.push(entry) }
-      start = end
-    }
-  }
-
-  message_count(day.date, entries, max_chars)
 }
 
 // The size of the longest message that has one hour at one camp, if it's headed 1/1.

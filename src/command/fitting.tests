@@ -56,8 +56,9 @@ test "each message, read alone, is true to the forecast" (seed: u64, spare: Spar
     expect result.stderr.lines().size
       == result.stdout.count(" {wanted + 1}/") + notices_for(forecast).lines().size
     for day in forecast.days {
-      plain = model.messages_by_hazard(day, forecast.limits, chars) else continue
-      expect messages_in(day, result.stdout).size <= max(plain, wanted)
+      fewest = model.fewest_by_shortest_starts(day, forecast.limits, chars)
+        else panic("each hour fits by itself")
+      expect messages_in(day, result.stdout).size <= max(fewest, wanted)
     }
   })
 }

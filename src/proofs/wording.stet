@@ -70,7 +70,3 @@ proof fn digits_grow(small: Int, large: Int) {
 
   if 10 <= small <= large { digits_grow(small / 10, large / 10) }
 }
-
-pub proof fn hours_take_six(period: Period, limits: Limits) {
-  claim period_words(period, limits).size == 6 + weather_words(period.worst, limits).size
-}
