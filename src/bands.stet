@@ -15,7 +15,7 @@ pub fn Detail.tolerance(self, camp: Size) -> Tolerance {
 pub data Band { first: Size, end: Size, periods: List<Period> } where first < end
 
 // Each of the camp's forecast hours is in one period, which is true to it, and no other hour is.
-pub spec fn reports(periods: [Period], camp: Camp, limits: Limits, tolerance: Int) -> Bool {
+pub spec fn are_true_to(periods: [Period], camp: Camp, limits: Limits, tolerance: Int) -> Bool {
   (every hour in 0..hours_per_day {
     times_covered(periods, hour) == if camp.hours[hour] is none { 0 } else { 1 }
   })
@@ -30,7 +30,7 @@ pub spec fn Band.is_true_to(self, camps: [Camp], limits: TeamLimits, detail: Det
   @end <= camps.size
     and (@first > 0 or @end == 1)  // The summit has a band to itself.
     and every at in @first..@end {
-      reports(
+      are_true_to(
         @periods,
         camps[at],
         limits.at(at),

@@ -336,7 +336,7 @@ fn print_day(day: Day, settings: Settings) {
   bulletin = bulletins.compose(day, settings) catch TooLong { entry } {
     fail Failure {
       fault: :setup,
-      message: "{day.date}: \"{entry.camps}: {entry.period}\" and its heading don't fit in --chars {settings.max_chars}",
+      message: "{day.date}: \"{entry.label}: {entry.period}\" and its heading don't fit in --chars {settings.max_chars}",
     }
   }
 
@@ -371,7 +371,7 @@ fn print_pushes(departures: Departures, next: read Day?, settings: Settings) {
   bulletin = push_bulletins.compose(departures, next, settings) catch TooLong { entry } {
     fail Failure {
       fault: :setup,
-      message: "{departures.date}: \"{entry.camps}: leave {entry.period}\" and its heading don't fit in --chars {settings.max_chars}",
+      message: "{departures.date}: \"{entry.label}: leave {entry.period}\" and its heading don't fit in --chars {settings.max_chars}",
     }
   }
 

@@ -4,8 +4,8 @@ import ./wording {
   Series, before_periods_words, between_bands, between_periods, heading, heading_words,
 }
 
-// One period in words, and the names of the camps that it's for, or a push's route.
-pub data Entry { camps: Text, period: Text }
+// One period in words. Its label is the names of the camps that it's for, or a push's route.
+pub data Entry { label: Text, period: Text }
 
 // `text` holds the entries from `first` up to `end`.
 pub data Message { first: Size, end: Size, text: Text } where first < end
@@ -13,16 +13,16 @@ pub data Message { first: Size, end: Size, text: Text } where first < end
 // The entry doesn't fit even in a message of its own.
 pub data TooLong { entry: Entry }
 
-// The entries in words. The first always names its camps, and the rest do when the camps change.
+// The entries in words. The first always has its label, and the rest do when the label changes.
 pub spec fn body(entries: [Entry], series: Series) -> [u8] {
   last = entries.last() else return []
   earlier = entries[..entries.size - 1]
-  previous = earlier.last() else return last.camps + before_periods_words(series) + last.period
+  previous = earlier.last() else return last.label + before_periods_words(series) + last.period
   body(earlier, series)
-    + if previous.camps == last.camps {
+    + if previous.label == last.label {
       ", " + last.period
     } else {
-      "; " + last.camps + before_periods_words(series) + last.period
+      "; " + last.label + before_periods_words(series) + last.period
     }
 }
 
@@ -51,7 +51,7 @@ pub spec fn carries(
 pub spec fn fit_alone(entries: [Entry], date: time.Date, max_chars: Int, series: Series) -> Bool {
   every entry in entries {
     heading_words(date, entries.size, entries.size, series).size
-        + entry.camps.size
+        + entry.label.size
         + before_periods_words(series).size
         + entry.period.size
       <= max_chars
@@ -112,7 +112,7 @@ fn fill(opening: Str, entries: [Entry], first: Size, max_chars: Int, series: Ser
   proved require first < entries.size
   claim fails
     == (opening.size
-        + entries[first].camps.size
+        + entries[first].label.size
         + before_periods_words(series).size
         + entries[first].period.size
       > max_chars)
@@ -123,16 +123,16 @@ fn fill(opening: Str, entries: [Entry], first: Size, max_chars: Int, series: Ser
       and result.text == opening + body(entries[first..result.end], series)
   }
 
-  var text = opening + entries[first].camps + series.before_periods + entries[first].period
+  var text = opening + entries[first].label + series.before_periods + entries[first].period
   if text.size > max_chars { fail TooLong { entry: entries[first] } }
 
   var end: Size = first + 1
   while end < entries.size {
     entry = entries[end]
-    more = if entry.camps == entries[end - 1].camps {
+    more = if entry.label == entries[end - 1].label {
       between_periods + entry.period
     } else {
-      between_bands + entry.camps + series.before_periods + entry.period
+      between_bands + entry.label + series.before_periods + entry.period
     }
 
     if text.size + more.size > max_chars { break }

@@ -1,9 +1,9 @@
 const date = time.Date { year: 2027, month: 5, day: 20 }
 
 const entries: List<Entry> = [
-  Entry { camps: "Top", period: "early" },
-  Entry { camps: "Top", period: "late" },
-  Entry { camps: "C2+C1", period: "all day" },
+  Entry { label: "Top", period: "early" },
+  Entry { label: "Top", period: "late" },
+  Entry { label: "C2+C1", period: "all day" },
 ]
 
 fn packed(given: [Entry], max_chars: Int) -> Text {
@@ -26,7 +26,7 @@ test "an entry is never cut to fit" {
 
 test "a total with two digits takes room from every message" {
   // Two entries fit under a heading such as 1/9, but only one under 1/10.
-  entry = Entry { camps: "A", period: "xx" }
+  entry = Entry { label: "A", period: "xx" }
   expect pack(date, List.filled(18, entry), 19).size == 9
 
   messages = pack(date, List.filled(19, entry), 19)

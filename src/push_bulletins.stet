@@ -4,7 +4,7 @@ import ./bulletins { Settings }
 import ./days { Day, hours_per_day }
 import ./departures { Departures, hours_met }
 import ./messages { Entry, Message, carries, pack }
-import ./push_periods { PushPeriod, divides, merge_starts }
+import ./push_periods { PushPeriod, cover_starts, merge_starts }
 import ./routes { Route }
 import ./spreads { never_understates }
 import ./verdicts { Verdict }
@@ -29,10 +29,10 @@ pub spec fn PushBulletin.is_sound(
     and (every start in 0..hours_per_day {
       @by_start[start].is_right_for(hours_met(route, start, day, next), settings.limits)
     })
-    and divides(@periods, @by_start)
+    and cover_starts(@periods, @by_start)
     and @entries.size == @periods.size
     and (every at, entry in @entries {
-      entry.camps == wording.route_words(route.legs)
+      entry.label == wording.route_words(route.legs)
         and entry.period == wording.push_period_words(@periods[at])
     })
     and carries(@messages, day.date, @entries, settings.max_chars, @messages.size, :push)
@@ -81,7 +81,7 @@ pub fn compose(departures: Departures, next: read Day?, settings: Settings) -> P
     List.filled_by(hours_per_day, start => departures.verdict(start, next, settings.limits))
   periods = merge_starts(by_start)
   route = wording.route_text(departures.route.legs)
-  entries = periods.map(period => Entry { camps: route, period: wording.push_period_text(period) })
+  entries = periods.map(period => Entry { label: route, period: wording.push_period_text(period) })
   messages = pack(departures.date, entries, settings.max_chars, :push)
   PushBulletin { by_start, periods, entries, messages }
 }

@@ -35,7 +35,7 @@ pub spec fn PushPeriod.sums_up(self, by_start: [Verdict]) -> Bool {
 }
 
 // Each start is in one period. The periods are in order, and none could be joined to the next.
-pub spec fn divides(periods: [PushPeriod], by_start: [Verdict]) -> Bool {
+pub spec fn cover_starts(periods: [PushPeriod], by_start: [Verdict]) -> Bool {
   (every start in 0..hours_per_day {
     periods.count(period => period.first <= start <= period.last) == 1
   })
@@ -48,7 +48,7 @@ pub spec fn divides(periods: [PushPeriod], by_start: [Verdict]) -> Bool {
 
 pub fn merge_starts(by_start: [Verdict]) -> List<PushPeriod> {
   proved require by_start.size == hours_per_day
-  claim divides(result, by_start)
+  claim cover_starts(result, by_start)
 
   var periods = List<PushPeriod>(), first = 0
   while first < hours_per_day {

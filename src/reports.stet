@@ -32,7 +32,7 @@ pub spec fn are_worded(
 ) -> Bool {
   entries.size == told.size and every at, report in told {
     report.first < report.end <= camps.size
-      and entries[at].camps == wording.names_words(camps[report.first..report.end])
+      and entries[at].label == wording.names_words(camps[report.first..report.end])
       and entries[at].period == wording.period_words(report.period, limits.at(report.first))
   }
 }
@@ -56,7 +56,7 @@ pub fn entries_for(bands: [Band], camps: [Camp], limits: TeamLimits) -> List<Ent
         limits,
       )
 
-      entries.push(Entry { camps: names, period: wording.period_text(period, own_limits) })
+      entries.push(Entry { label: names, period: wording.period_text(period, own_limits) })
     }
   }
 

@@ -144,7 +144,7 @@ fn best_periods(
   to_beat: Place?,
 ) -> (List<Period>, Place)? {
   proved require are_within(hours, limits, tolerance)
-  claim if result is some((periods, _)) { divide(periods, hours, limits, tolerance) }
+  claim if result is some((periods, _)) { cover_hours(periods, hours, limits, tolerance) }
 
   // For each hour, the earliest place after the hours before it, and the period that ends there.
   var places: [Place?; hours_per_day + 1] = [none; hours_per_day + 1]
@@ -203,7 +203,8 @@ spec fn are_last_periods(
   }
 }
 
-spec fn divide(periods: [Period], hours: Hours, limits: Limits, tolerance: Int) -> Bool {
+// Each forecast hour is in one period, which is true to it, and no other hour is.
+spec fn cover_hours(periods: [Period], hours: Hours, limits: Limits, tolerance: Int) -> Bool {
   (every hour in 0..hours_per_day {
     times_covered(periods, hour) == if hours[hour] is none { 0 } else { 1 }
   }) and every period in periods { period.sums_up(hours, limits, tolerance) }
@@ -216,7 +217,7 @@ fn trace_periods(
   tolerance: Tolerance,
 ) -> List<Period> {
   proved require are_last_periods(last_periods, hours, limits, tolerance)
-  claim divide(result, hours, limits, tolerance)
+  claim cover_hours(result, hours, limits, tolerance)
 
   var periods = List<Period>(), end: Boundary = hours_per_day
   while end > 0 {
