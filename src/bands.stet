@@ -1,8 +1,9 @@
 // Merges camps at neighboring altitudes into bands, which share their periods all day.
 import ./days { Camp, hours_per_day }
 import ./periods { Hours, Period, are_within, merge_hours, times_covered }
+import ./settings { TeamLimits }
 import ./spreads { Spread, Tolerance, stands_for }
-import ./weather { Limits, TeamLimits }
+import ./weather { Limits }
 
 // How closely the summit's weather is followed, and how closely that of the camps below it.
 pub data Detail { summit: Tolerance, below: Tolerance }

@@ -5,11 +5,9 @@ import ./days { Day, hours_per_day }
 import ./messages { Entry, Message, TooLong, carries, pack }
 import ./reports { are_worded, entries_for, reports_are_true, reports_in, unmerged_reports }
 import ./search
+import ./settings { Settings }
 import ./spreads { Tolerance, is_on_same_sides, never_understates, widest_tolerance }
-import ./weather { TeamLimits }
 import ./wording
-
-pub data Settings { limits: TeamLimits, max_chars: Int, wanted_messages: Int }
 
 // A day's messages, and the steps that led to them.
 pub data Bulletin {

@@ -1,5 +1,6 @@
 import ./days { Camp }
 import ./samples { camp, day_at }
+import ./settings { TeamLimits }
 import ./weather { Weather, Wind }
 
 const limits = TeamLimits { max_wind: 60, summit_wind: 60, min_temperature: -30, max_snow: 2.0 }

@@ -2,8 +2,8 @@
 import time
 import ./days { Day, hours_per_day }
 import ./routes { Route }
+import ./settings { TeamLimits }
 import ./verdicts { Exposure, HourMet, Verdict }
-import ./weather { TeamLimits }
 
 // The forecast for each hour of a push that leaves at `start` on `day`. `next` is the forecast's
 // next day, if it has one.

@@ -3,14 +3,15 @@
 import cli
 import io
 import system
-import ./bulletins { Settings }
+import ./bulletins
 import ./days { Conflict, Day, DayGatherer }
 import ./departures { Departures }
 import ./messages { Message, TooLong }
 import ./push_bulletins
 import ./routes { Route }
 import ./rows { BadRow, RowReader }
-import ./weather { Snowfall, TeamLimits, Temperature, Wind }
+import ./settings { Settings, TeamLimits }
+import ./weather { Snowfall, Temperature, Wind }
 
 // Apart from --help, only `print_day` and `print_pushes` print, so their claims cover all of the
 // output.

@@ -1,11 +1,11 @@
 // Turns a day's starts into its push messages.
 import time
-import ./bulletins { Settings }
 import ./days { Day, hours_per_day }
 import ./departures { Departures, hours_met }
 import ./messages { Entry, Message, carries, pack }
 import ./push_periods { PushPeriod, cover_starts, merge_starts }
 import ./routes { Route }
+import ./settings { Settings }
 import ./spreads { never_understates }
 import ./verdicts { Verdict }
 import ./wording

@@ -1,6 +1,6 @@
 import ./messages { TooLong }
 import ./samples { camp, day_at }
-import ./weather { TeamLimits }
+import ./settings { TeamLimits }
 
 const limits = TeamLimits { max_wind: 40, summit_wind: 40, min_temperature: -30, max_snow: 2.0 }
 

@@ -4,8 +4,8 @@ import ./bands { Band, Detail }
 import ./days { Camp }
 import ./messages { Entry }
 import ./periods { Period, times_covered }
+import ./settings { TeamLimits }
 import ./spreads { is_on_same_sides, never_understates }
-import ./weather { TeamLimits }
 import ./wording
 
 // What one entry says: a period, for the camps from `first` up to `end`.

@@ -6,8 +6,9 @@ import time
 import ./bands { Band, Detail, condenses, hours_at, includes, with_camp }
 import ./days { Camp, Day, hours_per_day }
 import ./periods { Boundary, Hours, Period, are_within, times_covered }
+import ./settings { TeamLimits }
 import ./spreads { Tolerance }
-import ./weather { Limits, TeamLimits }
+import ./weather { Limits }
 import ./wording { after_camps, between_bands, between_periods, number_size }
 
 const shortest_period_size = "00-01h 0kph 0C".size

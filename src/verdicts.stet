@@ -1,6 +1,7 @@
 // Decides whether a push may go, from the forecast hours that it meets.
+import ./settings { TeamLimits }
 import ./spreads { never_understates }
-import ./weather { Hazards, TeamLimits, Weather, Wind, worst_of }
+import ./weather { Hazards, Weather, Wind, worst_of }
 
 // One forecast hour of a push, at the camp where the team is.
 pub data HourMet { weather: Weather, is_at_summit: Bool }

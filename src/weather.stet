@@ -25,23 +25,6 @@ pub fn worst_of(one: Weather, other: Weather) -> Weather {
 // The worst weather that the team accepts at one camp. A figure that equals its limit is inside it.
 pub data Limits { max_wind: Wind, min_temperature: Temperature, max_snow: Snowfall }
 
-// The limits for all of a day's camps. The summit has `summit_wind` in place of `max_wind`.
-pub data TeamLimits {
-  max_wind: Wind,
-  summit_wind: Wind,
-  min_temperature: Temperature,
-  max_snow: Snowfall,
-} where summit_wind <= max_wind
-
-pub fn TeamLimits.below_summit(self) -> Limits {
-  Limits { max_wind: @max_wind, min_temperature: @min_temperature, max_snow: @max_snow }
-}
-
-// `camp` counts from the summit down.
-pub fn TeamLimits.at(self, camp: Size) -> Limits {
-  Limits { ..@below_summit(), max_wind: if camp == 0 { @summit_wind } else { @max_wind } }
-}
-
 // Which limits some weather is beyond.
 pub data Hazards { wind: Bool, cold: Bool, snow: Bool }
 
