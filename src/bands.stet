@@ -1,5 +1,5 @@
 // Merges camps at neighboring altitudes into bands, which share their periods all day.
-import ./days { Camp, hours_per_day }
+import ./days { Camp, hours_per_day, is_summit }
 import ./periods { Hours, Period, are_within, merge_hours, times_covered }
 import ./settings { TeamLimits }
 import ./spreads { Spread, Tolerance, stands_for }
@@ -9,7 +9,7 @@ import ./weather { Limits }
 pub data Detail { summit: Tolerance, below: Tolerance }
 
 pub fn Detail.tolerance(self, camp: Size) -> Tolerance {
-  if camp == 0 { @summit } else { @below }
+  if is_summit(camp) { @summit } else { @below }
 }
 
 // The day's camps from `first` up to `end`.
@@ -73,7 +73,7 @@ pub fn merge_camps(
 pub fn detail_of(bands: [Band], camps: [Camp]) -> Detail {
   var detail = Detail { summit: 0, below: 0 }
   for band in bands {
-    edit tolerance = if band.first == 0 { detail.summit } else { detail.below }
+    edit tolerance = if is_summit(band.first) { detail.summit } else { detail.below }
     for camp in camps[band.first..band.end] {
       for period in band.periods {
         for forecast in camp.hours[period.start..period.end] {
@@ -150,7 +150,7 @@ fn band_from(
   own_limits = limits.at(first)
   tolerance = detail.tolerance(first)
   var hours = hours_at(camps[first]), end: Size = first + 1, names_size = camps[first].name.size
-  while first > 0 and end < camps.size {
+  while not is_summit(first) and end < camps.size {
     invariant every at in first..end { includes(hours, camps[at]) }
 
     if names_size + 1 + camps[end].name.size > name_room { break }

@@ -18,7 +18,14 @@ pub fn Day.weather_at(self, name: Str, hour: time.Hour) -> Weather? {
   (try @camps.first_where(camp => camp.name == name)).hours[hour]
 }
 
-pub fn Day.is_summit(self, name: Str) -> Bool { @camps.first() is some(top) and top.name == name }
+// The running code finds the summit only through this. Claims write their own 0, as a check on it.
+const summit_position = 0
+
+// `position` is among a day's camps.
+pub fn is_summit(position: Size) -> Bool { position == summit_position }
+
+// Returns none if the day has no camps.
+pub fn Day.summit_name(self) -> Str? { (try @camps.get(summit_position)).name }
 
 // Looking up a camp's hour finds the row for it, and finds nothing if there was none.
 pub proof fn weather_is_its_rows(day: Day, rows: [Row], name: Str, hour: time.Hour) {
@@ -35,7 +42,7 @@ pub proof fn weather_is_its_rows(day: Day, rows: [Row], name: Str, hour: time.Ho
 // A camp is the summit just when no other is higher, or as high and earlier by name.
 pub proof fn summit_is_highest(day: Day, rows: [Row], row: Row) {
   require day.is_made_of(rows), any other in rows { identical(other, row) }
-  claim day.is_summit(row.camp) == every other in rows {
+  claim (day.summit_name() == row.camp) == every other in rows {
     other.altitude < row.altitude or other.altitude == row.altitude and other.camp >= row.camp
   }
 }

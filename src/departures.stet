@@ -18,7 +18,7 @@ pub spec fn hours_met(route: Route, start: time.Hour, day: Day, next: Day?) -> [
 }
 
 spec fn forecast_for(day: Day, camp: Str, hour: time.Hour) -> HourMet? {
-  HourMet { weather: try day.weather_at(camp, hour), is_at_summit: day.is_summit(camp) }
+  HourMet { weather: try day.weather_at(camp, hour), is_at_summit: day.summit_name() == camp }
 }
 
 // A day's starts, while they wait for the next day. The day's own rows aren't kept.
@@ -81,6 +81,6 @@ fn weather_along(camps: [Text], first_hour: time.Hour, day: Day) -> List<HourMet
 
   List.filled_by(camps.size, step => {
     weather = try day.weather_at(camps[step], first_hour + step)
-    HourMet { weather, is_at_summit: day.is_summit(camps[step]) }
+    HourMet { weather, is_at_summit: day.summit_name() == camps[step] }
   })
 }

@@ -289,7 +289,7 @@ fn finish_day(
 // The forecast can't say which summit is the team's, so the adviser has to check each new one.
 // Unlike a warning, this line mustn't be lost unnoticed.
 fn name_summit(day: Day, edit last_summit: Text?) {
-  summit = day.camps[0].name
+  summit = day.summit_name() else panic("a day has at least one row")
   if last_summit == summit { return }
   line = "peakcast: {day.date}: the summit is \"{summit}\", the highest camp, so --summit-wind holds there\n"
   if Stderr.write(line) is not :done {

@@ -4,7 +4,7 @@
 // message, and a band's names are repeated in each message that it runs into.
 import time
 import ./bands { Band, Detail, condenses, hours_at, includes, with_camp }
-import ./days { Camp, Day, hours_per_day }
+import ./days { Camp, Day, hours_per_day, is_summit }
 import ./periods { Boundary, Hours, Period, are_within, times_covered }
 import ./settings { TeamLimits }
 import ./spreads { Tolerance }
@@ -88,7 +88,7 @@ fn best_bands(camps: [Camp], limits: TeamLimits, detail: Detail, page: Page) -> 
         last_bands[end] = Band { first, end, periods }
       }
 
-      if first == 0 or end == camps.size { break }
+      if is_summit(first) or end == camps.size { break }
       hours = with_camp(hours, camps[end], own_limits, tolerance) else break
       names_size += 1 + camps[end].name.size
       end += 1

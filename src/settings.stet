@@ -1,4 +1,5 @@
 // What the adviser has chosen for a run: the team's limits, and the room in its messages.
+import ./days { is_summit }
 import ./weather { Limits, Snowfall, Temperature, Wind }
 
 pub data Settings { limits: TeamLimits, max_chars: Int, wanted_messages: Int }
@@ -17,5 +18,5 @@ pub fn TeamLimits.below_summit(self) -> Limits {
 
 // `camp` counts from the summit down.
 pub fn TeamLimits.at(self, camp: Size) -> Limits {
-  Limits { ..@below_summit(), max_wind: if camp == 0 { @summit_wind } else { @max_wind } }
+  Limits { ..@below_summit(), max_wind: if is_summit(camp) { @summit_wind } else { @max_wind } }
 }
