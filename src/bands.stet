@@ -12,6 +12,9 @@ pub fn Detail.tolerance(self, camp: Size) -> Tolerance {
   if is_summit(camp) { @summit } else { @below }
 }
 
+// The second half of rule 6.
+pub spec fn Detail.favors_summit(self) -> Bool { @summit < @below }
+
 // The day's camps from `first` up to `end`.
 pub data Band { first: Size, end: Size, periods: List<Period> } where first < end
 

@@ -25,21 +25,21 @@ const below_factor = 3
 
 // The summit's tolerances to try. The steps are small where a day usually fits, and reach the
 // widest in about 40.
-const tolerances: List<Step> = rising_tolerances()
+const tolerances: List<SummitTolerance> = rising_tolerances()
 
-type Step = Tolerance where finest_tolerance <= it <= 2 * widest_tolerance
+type SummitTolerance = Tolerance where finest_tolerance <= it <= widest_tolerance
 
-fn rising_tolerances() -> List<Step> {
-  var steps: List<Step> = [finest_tolerance], last = finest_tolerance
+fn rising_tolerances() -> List<SummitTolerance> {
+  var steps: List<SummitTolerance> = [finest_tolerance], last = finest_tolerance
   while last < widest_tolerance {
-    last += 1 + last / 8
+    last = min(last + 1 + last / 8, widest_tolerance)
     steps.push(last)
   }
 
   steps
 }
 
-fn detail_at(summit: Step) -> Detail { Detail { summit, below: summit * below_factor } }
+fn detail_at(summit: SummitTolerance) -> Detail { Detail { summit, below: summit * below_factor } }
 
 pub spec fn Bulletin.is_sound(self, day: Day, settings: Settings) -> Bool {
   condenses(@bands, day.camps, settings.limits, @detail)
@@ -116,7 +116,7 @@ pub spec fn fits_hour_by_hour(day: Day, settings: Settings) -> Bool {
 // be, at the finest tolerance that was found to fit.
 pub fn compose(day: Day, settings: Settings) -> Bulletin {
   claim if succeeds {
-    result.is_sound(day, settings) and result.detail.summit < result.detail.below
+    result.is_sound(day, settings) and result.detail.favors_summit()
   }
 
   claim if fits_hour_by_hour(day, settings) { succeeds }
@@ -130,9 +130,7 @@ pub fn compose(day: Day, settings: Settings) -> Bulletin {
 
 // Returns none if every draft has a period that's too long.
 fn coarsen_to_fit(day: Day, settings: Settings) -> Bulletin? {
-  claim if result is some(best) {
-    best.is_sound(day, settings) and best.detail.summit < best.detail.below
-  }
+  claim if result is some(best) { best.is_sound(day, settings) and best.detail.favors_summit() }
 
   var best: Bulletin? = none
   for summit in tolerances {
@@ -167,9 +165,7 @@ fn sharpen_summit(take fitted: Bulletin, day: Day, settings: Settings) -> Bullet
 // none if the best of them, which took `drafted` messages, fits or can't be beaten.
 fn search_for_fewer(drafted: Int?, day: Day, settings: Settings) -> Bulletin? {
   claim succeeds
-  claim if result is some(best) {
-    best.is_sound(day, settings) and best.detail.summit < best.detail.below
-  }
+  claim if result is some(best) { best.is_sound(day, settings) and best.detail.favors_summit() }
 
   if drafted is some(count) and count <= settings.wanted_messages { return none }
   widest = detail_at(widest_tolerance)
@@ -184,9 +180,7 @@ fn search_for_fewer(drafted: Int?, day: Day, settings: Settings) -> Bulletin? {
 // detail.
 fn search_for_finer(drafted: Bulletin, day: Day, settings: Settings) -> Bulletin? {
   claim succeeds
-  claim if result is some(best) {
-    best.is_sound(day, settings) and best.detail.summit < best.detail.below
-  }
+  claim if result is some(best) { best.is_sound(day, settings) and best.detail.favors_summit() }
 
   wanted = settings.wanted_messages
   if drafted.messages.size > wanted { return none }  // The search can't fit the day either.
@@ -203,7 +197,7 @@ fn search_for_finer(drafted: Bulletin, day: Day, settings: Settings) -> Bulletin
 // Tells the day at the finest tolerances that fit in `allowed` messages, as some have to.
 fn search_to_fit(day: Day, settings: Settings, allowed: Int) -> Bulletin {
   claim succeeds
-  claim result.is_sound(day, settings) and result.detail.summit < result.detail.below
+  claim result.is_sound(day, settings) and result.detail.favors_summit()
 
   fitted = detail_at(finest_that_fits(day, settings, allowed, summit => detail_at(summit)))
   sharper = finest_that_fits(day, settings, allowed, summit => Detail { ..fitted, summit })
@@ -226,8 +220,8 @@ fn finest_that_fits(
   day: Day,
   settings: Settings,
   allowed: Int,
-  detail_for: fn(Step) -> Detail,
-) -> Step {
+  detail_for: fn(SummitTolerance) -> Detail,
+) -> SummitTolerance {
   tolerances[
     tolerances.partition_point(summit => not can_fit(day, settings, detail_for(summit), allowed))
   ]
@@ -242,7 +236,7 @@ fn can_fit(day: Day, settings: Settings, detail: Detail, allowed: Int) -> Bool {
 // The last resort, which merges nothing. If it fails, it names a single hour that's too long.
 fn hour_by_hour(day: Day, settings: Settings) -> Bulletin {
   claim if succeeds {
-    result.is_sound(day, settings) and result.detail.summit < result.detail.below
+    result.is_sound(day, settings) and result.detail.favors_summit()
   }
 
   claim if fits_hour_by_hour(day, settings) { succeeds }
