@@ -4,7 +4,7 @@ import ./bands { Band, Detail, condenses, detail_of, merge_camps, unmerged }
 import ./days { Day, hours_per_day }
 import ./messages { Entry, Message, TooLong, carries, pack }
 import ./reports { are_worded, entries_for, reports_are_true, reports_in, unmerged_reports }
-import ./search
+import ./search { Plan }
 import ./settings { Settings }
 import ./spreads { Tolerance, is_on_same_sides, never_understates, widest_tolerance }
 import ./wording
@@ -40,6 +40,8 @@ fn rising_tolerances() -> List<SummitTolerance> {
 }
 
 fn detail_at(summit: SummitTolerance) -> Detail { Detail { summit, below: summit * below_factor } }
+
+fn all_details() -> List<Detail> { tolerances.map(summit => detail_at(summit)) }
 
 pub spec fn Bulletin.is_sound(self, day: Day, settings: Settings) -> Bool {
   condenses(@bands, day.camps, settings.limits, @detail)
@@ -112,8 +114,22 @@ pub spec fn fits_hour_by_hour(day: Day, settings: Settings) -> Bool {
   }
 }
 
+// There are two ways to merge a day within some tolerances. A draft merges all that it can, which
+// is quick and nearly always the shortest. The search tries every safe merging, so it's slow, but
+// it's never beaten.
+type Method = draft | search
+
 // Returns a bulletin with no more messages than are wanted, or else with the fewest that there can
-// be, at the finest tolerance that was found to fit.
+// be. The search only runs where a draft might break one of the rules in NOTES.md:
+//
+// 1. Draft the day more and more coarsely, until it fits.
+// 2. If a draft fits, keep it, unless rule 14 or 15 calls for a finer bulletin.
+// 3. Otherwise, ask the search how few messages the day can take (rule 8). If a period is too long
+//    however it's merged, the day is refused.
+// 4. Keep the best draft if it takes that few. Otherwise, search for the finest bulletin that does,
+//    or that fits.
+//
+// Whichever method is used, any room that's left over then goes to the summit.
 pub fn compose(day: Day, settings: Settings) -> Bulletin {
   claim if succeeds {
     result.is_sound(day, settings) and result.detail.favors_summit()
@@ -121,22 +137,92 @@ pub fn compose(day: Day, settings: Settings) -> Bulletin {
 
   claim if fits_hour_by_hour(day, settings) { succeeds }
 
-  quick = coarsen_to_fit(day, settings)
-  if search_for_fewer(quick?.messages.size, day, settings) is some(shorter) { return shorter }
-  fitted = quick else return hour_by_hour(day, settings)
-  sharpened = sharpen_summit(fitted, day, settings)
-  search_for_finer(sharpened, day, settings) else sharpened
+  wanted = settings.wanted_messages
+  drafted = best_draft(all_details(), wanted, day, settings)
+  if drafted is some(fitted) and fitted.messages.size <= wanted {
+    return refine(sharpen_summit(fitted, :draft, day, settings), day, settings)
+  }
+
+  shortest = search.fewest_messages(
+    day,
+    settings.limits,
+    detail_at(widest_tolerance),
+    settings.max_chars,
+  ) else return hour_by_hour(day, settings)
+  if drafted is some(best) and best.messages.size <= shortest.messages {
+    return sharpen_summit(best, :draft, day, settings)
+  }
+
+  search_to_fit(max(shortest.messages, wanted), day, settings)
 }
 
-// Returns none if every draft has a period that's too long.
-fn coarsen_to_fit(day: Day, settings: Settings) -> Bulletin? {
-  claim if result is some(best) { best.is_sound(day, settings) and best.detail.favors_summit() }
+// The draft already fits. It's returned as it is, unless a rule calls for a finer bulletin.
+fn refine(take drafted: Bulletin, day: Day, settings: Settings) -> Bulletin {
+  proved require drafted.is_sound(day, settings) and drafted.detail.favors_summit()
+  claim succeeds
+  claim result.is_sound(day, settings) and result.detail.favors_summit()
 
+  // A draft is judged by what it says, which may be finer than it was allowed.
+  used = detail_of(drafted.bands, day.camps)
+  next_finer = all_details()
+      .last_where(detail => detail.summit < used.summit or detail.below < used.below)
+    else return drafted
+
+  // Rule 15: if the finest tolerances fit, they're used.
+  wanted = settings.wanted_messages
+  if best_searched([detail_at(finest_tolerance)], wanted, day, settings) is some(finest) {
+    return finest
+  }
+
+  // Rule 14: no smaller --messages may get a finer bulletin. Such a bulletin would be a merging
+  // within `next_finer`, in at most `wanted - 1` messages, so this one search speaks for them all.
+  // (A run that's allowed too few can take `wanted` anyway, but then it has this same draft.)
+  if plan_within(next_finer, wanted - 1, day, settings) is none { return drafted }
+  search_to_fit(wanted, day, settings)
+}
+
+// Tells the day at the finest tolerances that fit in `allowed` messages, as some have to.
+fn search_to_fit(allowed: Int, day: Day, settings: Settings) -> Bulletin {
+  claim succeeds
+  claim result.is_sound(day, settings) and result.detail.favors_summit()
+
+  fitted = best_searched(all_details(), allowed, day, settings)
+    else panic("the day was found to fit in this many messages")
+  sharpen_summit(fitted, :search, day, settings)
+}
+
+// Spends any characters or messages that are left over on the summit.
+fn sharpen_summit(take fitted: Bulletin, method: Method, day: Day, settings: Settings) -> Bulletin {
+  proved require fitted.is_sound(day, settings)
+  claim succeeds
+  claim result.is_sound(day, settings)
+  claim result.detail.summit <= old fitted.detail.summit
+    and result.detail.below == old fitted.detail.below
+
+  allowed = max(fitted.messages.size, settings.wanted_messages)
+  details = tolerances
+    .filter(summit => summit < fitted.detail.summit)
+    .map(summit => Detail { ..fitted.detail, summit })
+  best = match method {
+    :draft => best_draft(details, allowed, day, settings)
+    :search => best_searched(details, allowed, day, settings)
+  }
+
+  if best is some(sharper) and sharper.messages.size <= allowed { sharper } else { fitted }
+}
+
+// The draft at the first of the details that fits in `allowed` messages, or else the first of those
+// with the fewest. Returns none if each has a period that's too long.
+fn best_draft(details: [Detail], allowed: Int, day: Day, settings: Settings) -> Bulletin? {
+  claim succeeds
+  claim if result is some(best) { best.is_sound(day, settings) and details.has(best.detail) }
+
+  // A coarser draft can be longer, so they have to be tried in turn.
   var best: Bulletin? = none
-  for summit in tolerances {
+  for detail in details {
     // Merging can add a digit to a period that only just fitted. Then this draft is no use.
-    coarser = draft(day, settings, detail_at(summit)) catch TooLong(_) { continue }
-    if coarser.messages.size <= settings.wanted_messages { return coarser }
+    coarser = draft(day, settings, detail) catch TooLong(_) { continue }
+    if coarser.messages.size <= allowed { return coarser }
     if best is some(finer) and finer.messages.size <= coarser.messages.size { continue }
     best = coarser
   }
@@ -144,93 +230,40 @@ fn coarsen_to_fit(day: Day, settings: Settings) -> Bulletin? {
   best
 }
 
-// Spends any characters that are left over on the summit.
-fn sharpen_summit(take fitted: Bulletin, day: Day, settings: Settings) -> Bulletin {
-  proved require fitted.is_sound(day, settings)
-  claim result.is_sound(day, settings)
-  claim result.detail.summit <= old fitted.detail.summit
-    and result.detail.below == old fitted.detail.below
+// The search's bulletin at the first of the details that fits in `allowed` messages. Returns none
+// if none does. They have to be in order from the finest.
+fn best_searched(details: [Detail], allowed: Int, day: Day, settings: Settings) -> Bulletin? {
+  claim succeeds
+  claim if result is some(best) { best.is_sound(day, settings) and details.has(best.detail) }
 
-  allowed = max(fitted.messages.size, settings.wanted_messages)
-  for summit in tolerances {
-    if summit >= fitted.detail.summit { break }
-    sharper = draft(day, settings, Detail { ..fitted.detail, summit }) catch TooLong(_) { continue }
-    if sharper.messages.size <= allowed { return sharper }
+  // A wider tolerance only gives the search more choices, so the range can be halved. The plan at
+  // `fits_from` is kept, since finding it again would take another search.
+  var untried_from: Size = 0, fits_from: Size = details.size, found: Plan? = none
+  while untried_from < fits_from {
+    invariant fits_from <= details.size
+    invariant if found is some(plan) {
+      fits_from < details.size
+        and condenses(plan.bands, day.camps, settings.limits, details[fits_from])
+    }
+
+    middle = (untried_from + fits_from) / 2
+    if plan_within(details[middle], allowed, day, settings) is some(plan) {
+      found = plan
+      fits_from = middle
+    } else {
+      untried_from = middle + 1
+    }
   }
 
-  fitted
-}
-
-// The drafts merge as much as they can, which is quick and nearly always the shortest. This returns
-// none if the best of them, which took `drafted` messages, fits or can't be beaten.
-fn search_for_fewer(drafted: Int?, day: Day, settings: Settings) -> Bulletin? {
-  claim succeeds
-  claim if result is some(best) { best.is_sound(day, settings) and best.detail.favors_summit() }
-
-  if drafted is some(count) and count <= settings.wanted_messages { return none }
-  widest = detail_at(widest_tolerance)
-  fewest = (try search.fewest_messages(day, settings.limits, widest, settings.max_chars)).messages
-  if drafted is some(count) and count <= fewest { return none }
-
-  search_to_fit(day, settings, max(fewest, settings.wanted_messages))
-}
-
-// Returns none if the draft is fine enough. It isn't if the finest tolerances would fit, or if
-// finer ones would with a message less, since then allowing the last message would have cost
-// detail.
-fn search_for_finer(drafted: Bulletin, day: Day, settings: Settings) -> Bulletin? {
-  claim succeeds
-  claim if result is some(best) { best.is_sound(day, settings) and best.detail.favors_summit() }
-
-  wanted = settings.wanted_messages
-  if drafted.messages.size > wanted { return none }  // The search can't fit the day either.
-  used = detail_of(drafted.bands, day.camps)
-  finer = try tolerances.last_where(
-    summit => summit < used.summit or detail_at(summit).below < used.below
-  )
-  finest = detail_at(finest_tolerance)
-  if can_fit(day, settings, finest, wanted) { return search_at(day, settings, finest) }
-  if not can_fit(day, settings, detail_at(finer), wanted - 1) { return none }
-  search_to_fit(day, settings, wanted)
-}
-
-// Tells the day at the finest tolerances that fit in `allowed` messages, as some have to.
-fn search_to_fit(day: Day, settings: Settings, allowed: Int) -> Bulletin {
-  claim succeeds
-  claim result.is_sound(day, settings) and result.detail.favors_summit()
-
-  fitted = detail_at(finest_that_fits(day, settings, allowed, summit => detail_at(summit)))
-  sharper = finest_that_fits(day, settings, allowed, summit => Detail { ..fitted, summit })
-  search_at(day, settings, Detail { ..fitted, summit: min(sharper, fitted.summit) })
-}
-
-fn search_at(day: Day, settings: Settings, detail: Detail) -> Bulletin {
-  claim succeeds
-  claim result.is_sound(day, settings) and result.detail == detail
-
-  plan = search.fewest_messages(day, settings.limits, detail, settings.max_chars)
-    else panic("this detail was found to fit")
-  word_and_pack(plan.bands, day, settings, detail) catch TooLong(_) {
+  word_and_pack((try found).bands, day, settings, details[fits_from]) catch TooLong(_) {
     panic("the search measured each of these entries")
   }
 }
 
-// A wider tolerance only gives the search more choices, so it never takes more messages.
-fn finest_that_fits(
-  day: Day,
-  settings: Settings,
-  allowed: Int,
-  detail_for: fn(SummitTolerance) -> Detail,
-) -> SummitTolerance {
-  tolerances[
-    tolerances.partition_point(summit => not can_fit(day, settings, detail_for(summit), allowed))
-  ]
-}
-
-// Whether any safe merging within these tolerances takes at most `allowed` messages.
-fn can_fit(day: Day, settings: Settings, detail: Detail, allowed: Int) -> Bool {
-  search.fewest_messages(day, settings.limits, detail, settings.max_chars) is some(plan)
-    and plan.messages <= allowed
+// Returns none if no safe merging within these tolerances fits in `allowed` messages.
+fn plan_within(detail: Detail, allowed: Int, day: Day, settings: Settings) -> Plan? {
+  plan = try search.fewest_messages(day, settings.limits, detail, settings.max_chars)
+  if plan.messages <= allowed { plan } else { none }
 }
 
 // The last resort, which merges nothing. If it fails, it names a single hour that's too long.
