@@ -3,11 +3,9 @@
 import cli
 import io
 import system
-import ./bulletins
-import ./days { Conflict, Day, DayGatherer }
-import ./departures { Departures }
-import ./messages { Message, TooLong }
-import ./push_bulletins
+import ./days { Conflict, DayGatherer }
+import ./failures { Failure }
+import ./output { Printer }
 import ./routes { Route }
 import ./rows { BadRow, RowReader }
 import ./settings { Settings, TeamLimits }
@@ -15,7 +13,7 @@ import ./weather { Snowfall, Temperature, Wind }
 
 // Apart from --help, only `print_day` and `print_pushes` print, so their claims cover all of the
 // output.
-claim never uses Stdout except [print_day, print_pushes, cli.read, cli.report]
+claim never uses Stdout except [output.print_day, output.print_pushes, cli.read, cli.report]
 
 // This only stops a line from filling memory. The CSV reader refuses a row of half this size.
 const max_line_bytes = 2 << 20
@@ -43,14 +41,6 @@ Options is cli.Cli {
   max_snow as "--max-snow CM",
   push as "--push ROUTE"
 }
-
-table Fault | exit_code: u8 {
-  forecast  | 1
-  setup     | 2
-  output    | 3
-}
-
-data Failure { fault: Fault, message: Text }
 
 fn Options.settings(self) -> Settings {
   Settings {
@@ -101,8 +91,8 @@ spec fn was_named_as_summit(camp: Str) -> Bool {
 // where.
 spec fn knows_latest_summit(options: Options) -> Bool {
   (options.summit_wind else options.max_wind) == options.max_wind
-    or print_day never called
-    or last print_day(day, _) returned _
+    or output.print_day never called
+    or last output.print_day(day, _) returned _
       and day.camps.first() is some(summit)
       and was_named_as_summit(summit.name)
 }
@@ -111,7 +101,7 @@ fn run(options: Options) {
   // Nothing is printed once a row is found to be bad or can't be read, and such a run doesn't
   // succeed.
   claim before io.write_stdout(_) { has_no_bad_row() }
-  claim if succeeds { has_no_bad_row() and print_day never failed }
+  claim if succeeds { has_no_bad_row() and output.print_day never failed }
 
   // Lines are parsed as they were read, no row is made up, and the input doesn't end inside a row.
   claim before RowReader.add_line(_, parsed) {
@@ -138,7 +128,8 @@ fn run(options: Options) {
   }
 
   claim if succeeds {
-    print_day.calls.size == 1 + DayGatherer.add.calls.count(call => call.result is some(some(_)))
+    output.print_day.calls.size
+      == 1 + DayGatherer.add.calls.count(call => call.result is some(some(_)))
   }
 
   claim if succeeds {
@@ -149,13 +140,13 @@ fn run(options: Options) {
 
   claim if succeeds {
     after DayGatherer.add(_, _) returned some(day) {
-      any print_day(printed, _) returned _ { identical(printed, day) }
+      any output.print_day(printed, _) returned _ { identical(printed, day) }
     }
   }
 
   claim if succeeds {
     last DayGatherer.finish(_) returned some(day)
-      and last print_day(printed, _) returned _
+      and last output.print_day(printed, _) returned _
       and identical(printed, day)
   }
 
@@ -163,12 +154,12 @@ fn run(options: Options) {
   claim DayGatherer.new.calls.size <= 1
   claim if succeeds {
     after DayGatherer.finish(_) returned some(day) {
-      any print_day(printed, _) returned _ { identical(printed, day) }
+      any output.print_day(printed, _) returned _ { identical(printed, day) }
     }
   }
 
   // The limits are the ones on the command line.
-  claim before print_day(_, settings) {
+  claim before output.print_day(_, settings) {
     settings.limits.max_wind == options.max_wind
       and settings.limits.summit_wind == (options.summit_wind else options.max_wind)
       and settings.limits.min_temperature == options.min_temp
@@ -178,22 +169,22 @@ fn run(options: Options) {
   }
 
   // No camp gets a stricter wind limit than the others without the adviser being told.
-  claim before print_day(_, _) { knows_latest_summit(options) }
+  claim before output.print_day(_, _) { knows_latest_summit(options) }
   claim if succeeds { knows_latest_summit(options) }
 
   // Push messages are for the day that was printed last, with its settings and the given route.
-  claim before print_pushes(departures, _, settings) {
-    last print_day(printed, own_settings) returned _
+  claim before output.print_pushes(departures, _, settings) {
+    last output.print_day(printed, own_settings) returned _
       and identical(departures.day, printed)
       and settings == own_settings
   }
 
-  claim before print_pushes(departures, _, _) {
+  claim before output.print_pushes(departures, _, _) {
     last Options.route(_) returned some(route) and departures.route == route
   }
 
   // They wait for the next day to be complete, or else for the input to end.
-  claim before print_pushes(departures, next, _) {
+  claim before output.print_pushes(departures, next, _) {
     last DayGatherer.finish(_) returned some(latest)
       and if next is some(day) {
         identical(day, latest)
@@ -203,38 +194,41 @@ fn run(options: Options) {
   }
 
   // With a route, each day has them once, before the next day's own.
-  claim before print_pushes(_, _, _) { print_pushes.calls.size == print_day.calls.size - 1 }
-  claim if succeeds {
-    print_pushes never failed
-      and print_pushes.calls.size == if options.push is none { 0 } else { print_day.calls.size }
+  claim before output.print_pushes(_, _, _) {
+    output.print_pushes.calls.size == output.print_day.calls.size - 1
   }
 
-  settings = options.settings()
-  route = options.route()
-  var reader = RowReader.new(), gatherer = DayGatherer.new(), waiting: Departures? = none
-  var last_summit: Text? = none
+  claim if succeeds {
+    output.print_pushes never failed
+      and output.print_pushes.calls.size
+        == if options.push is none { 0 } else { output.print_day.calls.size }
+  }
+
+  var printer = Printer.new(options.settings(), options.route())
+  var reader = RowReader.new(), gatherer = DayGatherer.new()
   {
     var input = io.reader_or_stdin(options.file?.path())
     loop {
       // With a route, only the day that was printed last is waiting.
-      invariant if waiting is some(departures) {
-        route == departures.route
-          and print_pushes.calls.size == print_day.calls.size - 1
-          and last print_day(printed, own_settings) returned _
+      invariant if printer.waiting is some(departures) {
+        printer.route == departures.route
+          and output.print_pushes.calls.size == output.print_day.calls.size - 1
+          and last output.print_day(printed, own_settings) returned _
           and identical(departures.day, printed)
-          and settings == own_settings
+          and printer.settings == own_settings
       } else {
-        print_pushes.calls.size == 0 and (route is none or print_day.calls.size == 0)
+        output.print_pushes.calls.size == 0
+          and (printer.route is none or output.print_day.calls.size == 0)
       }
 
       invariant knows_latest_summit(options)
-      invariant if last_summit is some(name) { was_named_as_summit(name) }
+      invariant if printer.last_summit is some(name) { was_named_as_summit(name) }
 
       start = input.position()
       line = input.read_line(max_line_bytes) else break
       has_newline = had_newline(line, input.position() - start)
       if reader.add_line(line, has_newline) is some(row) and gatherer.add(row) is some(day) {
-        finish_day(day, edit waiting, edit last_summit, route, settings)
+        printer.add(day)
       }
     }
 
@@ -260,128 +254,8 @@ fn run(options: Options) {
 
   last_day = gatherer.finish()
     else fail Failure { fault: :forecast, message: "the forecast has no rows" }
-  finish_day(last_day, edit waiting, edit last_summit, route, settings)
-  if waiting is some(departures) { print_pushes(departures, none, settings) }
-}
-
-// Prints the push messages that were waiting for this day, and then the day's own. Its starts are
-// left waiting in their turn.
-fn finish_day(
-  day: Day,
-  edit waiting: Departures?,
-  edit last_summit: Text?,
-  route: Route?,
-  settings: Settings,
-) {
-  if waiting is some(departures) { print_pushes(departures, day, settings) }
-  print_day(day, settings)
-  if settings.limits.summit_wind < settings.limits.max_wind { name_summit(day, edit last_summit) }
-  planned = route else return
-  for camp in planned.camps_missing_from(day) {
-    io.print_error(
-      "peakcast: {day.date} has no rows for \"{camp}\", which is on the route in --push"
-    )
-  }
-
-  waiting = Departures.new(planned, day)
-}
-
-// The forecast can't say which summit is the team's, so the adviser has to check each new one.
-// Unlike a warning, this line mustn't be lost unnoticed.
-fn name_summit(day: Day, edit last_summit: Text?) {
-  summit = day.summit_name() else panic("a day has at least one row")
-  if last_summit == summit { return }
-  line = "peakcast: {day.date}: the summit is \"{summit}\", the highest camp, so --summit-wind holds there\n"
-  if Stderr.write(line) is not :done {
-    fail Failure {
-      fault: :output,
-      message: "the line that names the summit for {day.date} was lost",
-    }
-  }
-
-  last_summit = summit
-}
-
-spec fn as_lines(messages: [Message]) -> [u8] { messages.flat_map(message => message.text + "\n") }
-
-fn join_lines(messages: [Message]) -> Text {
-  claim result == as_lines(messages)
-
-  var lines = ""
-  for message in messages { lines.add(message.text + "\n") }
-  lines
-}
-
-fn print_day(day: Day, settings: Settings) {
-  claim if succeeds {
-    any bulletins.compose(_, _) returned bulletin {
-      bulletin.is_sound(day, settings) and io.printed() == as_lines(bulletin.messages)
-    }
-  }
-
-  claim if succeeds {
-    last bulletins.compose(_, _) returned bulletin
-      and (io.print_error called) == (bulletin.messages.size > settings.wanted_messages)
-  }
-
-  // Even if this fails, it has tried to print the whole bulletin or nothing.
-  claim io.write_stdout.calls.size <= 1
-  claim before io.write_stdout(bytes) {
-    last bulletins.compose(_, _) returned bulletin
-      and bulletin.is_sound(day, settings)
-      and bytes == as_lines(bulletin.messages)
-  }
-
-  claim if fails and bulletins.fits_hour_by_hour(day, settings) { io.write_stdout failed }
-
-  bulletin = bulletins.compose(day, settings) catch TooLong { entry } {
-    fail Failure {
-      fault: :setup,
-      message: "{day.date}: \"{entry.label}: {entry.period}\" and its heading don't fit in --chars {settings.max_chars}",
-    }
-  }
-
-  io.write_stdout(join_lines(bulletin.messages)) catch e {
-    fail Failure { fault: :output, message: "the messages for {day.date} weren't all written: {e}" }
-  }
-
-  if bulletin.messages.size > settings.wanted_messages {
-    io.print_error(
-      "peakcast: {day.date} takes {bulletin.messages.size} messages, not {settings.wanted_messages}: nothing more can be merged safely to make them fewer"
-    )
-  }
-}
-
-// `next` is the forecast's next day, or none if the forecast has ended.
-fn print_pushes(departures: Departures, next: read Day?, settings: Settings) {
-  claim if succeeds {
-    any push_bulletins.compose(_, _, _) returned bulletin {
-      bulletin.is_sound(departures.route, departures.day, next, settings)
-        and io.printed() == as_lines(bulletin.messages)
-    }
-  }
-
-  // Even if this fails, it has tried to print the whole bulletin or nothing.
-  claim io.write_stdout.calls.size <= 1
-  claim before io.write_stdout(bytes) {
-    last push_bulletins.compose(_, _, _) returned bulletin
-      and bulletin.is_sound(departures.route, departures.day, next, settings)
-      and bytes == as_lines(bulletin.messages)
-  }
-
-  bulletin = push_bulletins.compose(departures, next, settings) catch TooLong { entry } {
-    fail Failure {
-      fault: :setup,
-      message: "{departures.date}: \"{entry.label}: leave {entry.period}\" and its heading don't fit in --chars {settings.max_chars}",
-    }
-  }
-
-  io.write_stdout(join_lines(bulletin.messages)) catch e {
-    fail Failure {
-      fault: :output,
-      message: "the push messages for {departures.date} weren't all written: {e}",
-    }
-  }
+  printer.add(last_day)
+  printer.finish()
 }
 
 fn main() -> u8 {
