@@ -76,11 +76,13 @@ pub spec fn Camp.comes_from(self, rows: [Row]) -> Bool {
 
 pub type Conflict = earlier_day(time.Date) | repeated_hour | different_altitude
 
-pub fn Conflict.message(self) -> Text {
-  match self {
-    :earlier_day(latest) => "this row comes after rows for {latest}; sort the forecast by date"
-    :repeated_hour => "this camp already has a forecast for this hour"
-    :different_altitude => "this camp had another altitude earlier in the day"
+pub Conflict is Shown {
+  fn text(self) -> Text {
+    match self {
+      :earlier_day(latest) => "this row comes after rows for {latest}; sort the forecast by date"
+      :repeated_hour => "this camp already has a forecast for this hour"
+      :different_altitude => "this camp had another altitude earlier in the day"
+    }
   }
 }
 

@@ -3,11 +3,12 @@
 import cli
 import io
 import system
-import ./days { Conflict, DayGatherer }
+import ./days { DayGatherer }
 import ./failures { Failure }
+import ./input { DayReader, days_ended_by_rows, has_no_bad_row, has_read_to_end }
 import ./output { Printer }
 import ./routes { Route }
-import ./rows { BadRow, RowReader }
+import ./rows { RowReader }
 import ./settings { Settings, TeamLimits }
 import ./weather { Snowfall, Temperature, Wind }
 
@@ -15,8 +16,10 @@ import ./weather { Snowfall, Temperature, Wind }
 // output.
 claim never uses Stdout except [output.print_day, output.print_pushes, cli.read, cli.report]
 
-// This only stops a line from filling memory. The CSV reader refuses a row of half this size.
-const max_line_bytes = 2 << 20
+// Only `next_day` reads, parses and gathers rows, so its claims cover all of the input.
+claim never uses io.Reader.read_line except [DayReader.next_day]
+claim never uses RowReader.add_line except [DayReader.next_day]
+claim never uses DayGatherer.add except [DayReader.next_day]
 
 type Count = Int where it >= 1
 
@@ -65,19 +68,6 @@ fn Options.route(self) -> Route? {
   }
 }
 
-// `read_line` doesn't say whether a line had an ending, but it consumes one along with the line.
-// All else that it drops is a byte-order mark, which no ending is as long as.
-fn had_newline(line: [u8], consumed_bytes: Int) -> Bool {
-  consumed_bytes != line.size and consumed_bytes != line.size + "\u{feff}".size
-}
-
-spec fn has_no_bad_row() -> Bool {
-  io.Reader.read_line never failed
-    and RowReader.add_line never failed
-    and RowReader.finish never failed
-    and DayGatherer.add never failed
-}
-
 // The adviser has been given a line that names this camp as the summit.
 spec fn was_named_as_summit(camp: Str) -> Bool {
   any Stderr.write(line) returned :done {
@@ -103,40 +93,10 @@ fn run(options: Options) {
   claim before io.write_stdout(_) { has_no_bad_row() }
   claim if succeeds { has_no_bad_row() and output.print_day never failed }
 
-  // Lines are parsed as they were read, no row is made up, and the input doesn't end inside a row.
-  claim before RowReader.add_line(_, parsed) {
-    last io.Reader.read_line returned some(line) and parsed == line
-  }
+  claim if succeeds { has_read_to_end() }
 
-  // The reader is told of each line that has no newline.
-  claim before RowReader.add_line(_, parsed, has_newline) {
-    last had_newline(checked, _) returned found and checked == parsed and found == has_newline
-  }
-
-  claim before DayGatherer.add(_, added) {
-    last RowReader.add_line(_, _) returned some(row) and identical(added, row)
-  }
-
-  claim if succeeds {
-    after RowReader.add_line(_, _) returned _ { RowReader.finish called }
-  }
-
-  // Each line is parsed, each row is gathered, and each day is printed once.
-  claim if succeeds {
-    last io.Reader.read_line returned none
-      and RowReader.add_line.calls.size == io.Reader.read_line.calls.size - 1
-  }
-
-  claim if succeeds {
-    output.print_day.calls.size
-      == 1 + DayGatherer.add.calls.count(call => call.result is some(some(_)))
-  }
-
-  claim if succeeds {
-    after RowReader.add_line(_, _) returned some(row) {
-      any DayGatherer.add(_, added) returned _ { identical(added, row) }
-    }
-  }
+  // Each day is printed once.
+  claim if succeeds { output.print_day.calls.size == 1 + days_ended_by_rows() }
 
   claim if succeeds {
     after DayGatherer.add(_, _) returned some(day) {
@@ -205,56 +165,38 @@ fn run(options: Options) {
   }
 
   var printer = Printer.new(options.settings(), options.route())
-  var reader = RowReader.new(), gatherer = DayGatherer.new()
-  {
-    var input = io.reader_or_stdin(options.file?.path())
-    loop {
-      // With a route, only the day that was printed last is waiting.
-      invariant if printer.waiting is some(departures) {
-        printer.route == departures.route
-          and output.print_pushes.calls.size == output.print_day.calls.size - 1
-          and last output.print_day(printed, own_settings) returned _
-          and identical(departures.day, printed)
-          and printer.settings == own_settings
-      } else {
-        output.print_pushes.calls.size == 0
-          and (printer.route is none or output.print_day.calls.size == 0)
-      }
-
-      invariant knows_latest_summit(options)
-      invariant if printer.last_summit is some(name) { was_named_as_summit(name) }
-
-      start = input.position()
-      line = input.read_line(max_line_bytes) else break
-      has_newline = had_newline(line, input.position() - start)
-      if reader.add_line(line, has_newline) is some(row) and gatherer.add(row) is some(day) {
-        printer.add(day)
-      }
+  var forecast = DayReader.open(options.file?.path())
+  loop {
+    // With a route, only the day that was printed last is waiting.
+    invariant if printer.waiting is some(departures) {
+      printer.route == departures.route
+        and output.print_pushes.calls.size == output.print_day.calls.size - 1
+        and last output.print_day(printed, own_settings) returned _
+        and identical(departures.day, printed)
+        and printer.settings == own_settings
+    } else {
+      output.print_pushes.calls.size == 0
+        and (printer.route is none or output.print_day.calls.size == 0)
     }
 
-    reader.finish()
-  } catch e {
-    fail match e {
-      BadRow(problem) => Failure {
-        fault: :forecast,
-        message: "line {reader.line_number()}: {problem.message()}",
-      }
-      Conflict(problem) => Failure {
-        fault: :forecast,
-        message: "line {reader.line_number()}: {problem.message()}",
-      }
-      io.Error { reason: :too_large, line_number, .. } => Failure {
-        fault: :forecast,
-        message: "line {line_number}: {BadRow.not_csv(:row_too_long).message()}",
-      }
-      io.Error(reason) => Failure { fault: :setup, message: "{reason}" }
-      Failure(failure) => failure
+    // Each day that's complete has been printed.
+    invariant output.print_day.calls.size == days_ended_by_rows()
+
+    invariant after DayGatherer.finish(_) returned some(day) {
+      any output.print_day(printed, _) returned _ { identical(printed, day) }
     }
+
+    invariant after DayGatherer.add(_, _) returned some(day) {
+      any output.print_day(printed, _) returned _ { identical(printed, day) }
+    }
+
+    invariant knows_latest_summit(options)
+    invariant if printer.last_summit is some(name) { was_named_as_summit(name) }
+
+    printer.add(forecast.next_day() else break)
   }
 
-  last_day = gatherer.finish()
-    else fail Failure { fault: :forecast, message: "the forecast has no rows" }
-  printer.add(last_day)
+  printer.add(forecast.last_day())
   printer.finish()
 }
 

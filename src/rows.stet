@@ -30,18 +30,20 @@ pub type BadRow =
   | temperature
   | snow
 
-pub fn BadRow.message(self) -> Text {
-  match self {
-    :not_csv(kind) => "{kind.message()}"
-    :cut_short => "the forecast may have been cut short, and has to end with a newline"
-    :hidden_row => "a quote isn't closed until a later row"
-    :missing_column(name) => "there's no column {name}; the header needs {columns.join(",")}"
-    :time => "time has to be a whole hour with no zone, such as 2027-05-20T06:00"
-    :camp => "camp has to be a name of ASCII letters, digits, spaces and - . _ '"
-    :altitude => "altitude_m has to be a number from 0 to 9000"
-    :wind => "wind_kph has to be a number from 0 to 999"
-    :temperature => "temp_c has to be a number from -99 to 60"
-    :snow => "snow_cm has to be a number from 0 to 99.9"
+pub BadRow is Shown {
+  fn text(self) -> Text {
+    match self {
+      :not_csv(kind) => "{kind.message()}"
+      :cut_short => "the forecast may have been cut short, and has to end with a newline"
+      :hidden_row => "a quote isn't closed until a later row"
+      :missing_column(name) => "there's no column {name}; the header needs {columns.join(",")}"
+      :time => "time has to be a whole hour with no zone, such as 2027-05-20T06:00"
+      :camp => "camp has to be a name of ASCII letters, digits, spaces and - . _ '"
+      :altitude => "altitude_m has to be a number from 0 to 9000"
+      :wind => "wind_kph has to be a number from 0 to 999"
+      :temperature => "temp_c has to be a number from -99 to 60"
+      :snow => "snow_cm has to be a number from 0 to 99.9"
+    }
   }
 }
 
