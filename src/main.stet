@@ -3,7 +3,8 @@
 import cli
 import io
 import system
-import ./days { DayGatherer }
+import ./days { Day, DayGatherer }
+import ./departures { Departures }
 import ./failures { Failure }
 import ./input { DayReader, days_ended_by_rows, has_no_bad_row, has_read_to_end }
 import ./output { Printer }
@@ -68,6 +69,96 @@ fn Options.route(self) -> Route? {
   }
 }
 
+fn run(options: Options) {
+  // Nothing is printed once a row is found to be bad or can't be read, and such a run doesn't
+  // succeed.
+  claim before io.write_stdout(_) { has_no_bad_row() }
+  claim if succeeds { has_no_bad_row() and has_read_to_end() }
+
+  // Each day is printed once, with the given options. No rows are dropped by starting afresh.
+  claim before output.print_day(_, settings) { are_as_given(settings, options) }
+  claim if succeeds { has_printed_each_day_once() }
+  claim DayGatherer.new.calls.size <= 1
+
+  // No camp gets a stricter wind limit than the others without the adviser being told.
+  claim before output.print_day(_, _) { knows_latest_summit(options) }
+  claim if succeeds { knows_latest_summit(options) }
+
+  // With a route, each day has its push messages once, between its own and the next day's.
+  claim before output.print_pushes(departures, next, settings) {
+    are_next_to_print(departures, settings) and has_waited_for(next, departures)
+  }
+
+  claim if succeeds { has_printed_all_pushes(options) }
+
+  var printer = Printer.new(options.settings(), options.route())
+  var forecast = DayReader.open(options.file?.path())
+  loop {
+    invariant output.print_day.calls.size == days_ended_by_rows() and has_printed_finished_days()
+    invariant knows_latest_summit(options)
+    invariant if printer.last_summit is some(name) { was_named_as_summit(name) }
+
+    // With a route, only the day that was printed last is waiting.
+    invariant if printer.waiting is some(departures) {
+      printer.route == departures.route and are_next_to_print(departures, printer.settings)
+    } else {
+      output.print_pushes.calls.size == 0
+        and (printer.route is none or output.print_day.calls.size == 0)
+    }
+
+    day = forecast.next_day() else break
+    printer.add(day)
+  }
+
+  printer.add(forecast.last_day())
+  printer.finish()
+}
+
+fn main() -> u8 {
+  claim if run failed { result != 0 }
+  claim before run(given) {
+    last cli.read<Options> returned options and identical(given, options)
+  }
+
+  options = cli.read<Options>("peakcast", reject_repeats: true) catch e { return cli.report(e) }
+  run(options) catch failure {
+    return io.report(failure.fault.exit_code, "peakcast: {system.unquoted_line(failure.message)}")
+  }
+
+  0
+}
+
+// The rest is for `run`'s claims. Most of it is about the calls that have been made so far.
+
+spec fn are_as_given(settings: Settings, options: Options) -> Bool {
+  settings.limits.max_wind == options.max_wind
+    and settings.limits.summit_wind == (options.summit_wind else options.max_wind)
+    and settings.limits.min_temperature == options.min_temp
+    and settings.limits.max_snow == options.max_snow
+    and settings.max_chars == options.chars
+    and settings.wanted_messages == options.messages
+}
+
+// Each day that the gatherer gave up has been printed since.
+spec fn has_printed_finished_days() -> Bool {
+  (after DayGatherer.add(_, _) returned some(day) {
+    any output.print_day(printed, _) returned _ { identical(printed, day) }
+  })
+    and after DayGatherer.finish(_) returned some(day) {
+      any output.print_day(printed, _) returned _ { identical(printed, day) }
+    }
+}
+
+// That includes the last day, which no row ends.
+spec fn has_printed_each_day_once() -> Bool {
+  has_printed_finished_days()
+    and output.print_day never failed
+    and output.print_day.calls.size == 1 + days_ended_by_rows()
+    and last DayGatherer.finish(_) returned some(day)
+    and last output.print_day(printed, _) returned _
+    and identical(printed, day)
+}
+
 // The adviser has been given a line that names this camp as the summit.
 spec fn was_named_as_summit(camp: Str) -> Bool {
   any Stderr.write(line) returned :done {
@@ -87,129 +178,29 @@ spec fn knows_latest_summit(options: Options) -> Bool {
       and was_named_as_summit(summit.name)
 }
 
-fn run(options: Options) {
-  // Nothing is printed once a row is found to be bad or can't be read, and such a run doesn't
-  // succeed.
-  claim before io.write_stdout(_) { has_no_bad_row() }
-  claim if succeeds { has_no_bad_row() and output.print_day never failed }
-
-  claim if succeeds { has_read_to_end() }
-
-  // Each day is printed once.
-  claim if succeeds { output.print_day.calls.size == 1 + days_ended_by_rows() }
-
-  claim if succeeds {
-    after DayGatherer.add(_, _) returned some(day) {
-      any output.print_day(printed, _) returned _ { identical(printed, day) }
-    }
-  }
-
-  claim if succeeds {
-    last DayGatherer.finish(_) returned some(day)
-      and last output.print_day(printed, _) returned _
-      and identical(printed, day)
-  }
-
-  // No rows are dropped by starting afresh, or by finishing a day that isn't then printed.
-  claim DayGatherer.new.calls.size <= 1
-  claim if succeeds {
-    after DayGatherer.finish(_) returned some(day) {
-      any output.print_day(printed, _) returned _ { identical(printed, day) }
-    }
-  }
-
-  // The limits are the ones on the command line.
-  claim before output.print_day(_, settings) {
-    settings.limits.max_wind == options.max_wind
-      and settings.limits.summit_wind == (options.summit_wind else options.max_wind)
-      and settings.limits.min_temperature == options.min_temp
-      and settings.limits.max_snow == options.max_snow
-      and settings.max_chars == options.chars
-      and settings.wanted_messages == options.messages
-  }
-
-  // No camp gets a stricter wind limit than the others without the adviser being told.
-  claim before output.print_day(_, _) { knows_latest_summit(options) }
-  claim if succeeds { knows_latest_summit(options) }
-
-  // Push messages are for the day that was printed last, with its settings and the given route.
-  claim before output.print_pushes(departures, _, settings) {
-    last output.print_day(printed, own_settings) returned _
-      and identical(departures.day, printed)
-      and settings == own_settings
-  }
-
-  claim before output.print_pushes(departures, _, _) {
-    last Options.route(_) returned some(route) and departures.route == route
-  }
-
-  // They wait for the next day to be complete, or else for the input to end.
-  claim before output.print_pushes(departures, next, _) {
-    last DayGatherer.finish(_) returned some(latest)
-      and if next is some(day) {
-        identical(day, latest)
-      } else {
-        identical(departures.day, latest) and last io.Reader.read_line returned none
-      }
-  }
-
-  // With a route, each day has them once, before the next day's own.
-  claim before output.print_pushes(_, _, _) {
-    output.print_pushes.calls.size == output.print_day.calls.size - 1
-  }
-
-  claim if succeeds {
-    output.print_pushes never failed
-      and output.print_pushes.calls.size
-        == if options.push is none { 0 } else { output.print_day.calls.size }
-  }
-
-  var printer = Printer.new(options.settings(), options.route())
-  var forecast = DayReader.open(options.file?.path())
-  loop {
-    // With a route, only the day that was printed last is waiting.
-    invariant if printer.waiting is some(departures) {
-      printer.route == departures.route
-        and output.print_pushes.calls.size == output.print_day.calls.size - 1
-        and last output.print_day(printed, own_settings) returned _
-        and identical(departures.day, printed)
-        and printer.settings == own_settings
-    } else {
-      output.print_pushes.calls.size == 0
-        and (printer.route is none or output.print_day.calls.size == 0)
-    }
-
-    // Each day that's complete has been printed.
-    invariant output.print_day.calls.size == days_ended_by_rows()
-
-    invariant after DayGatherer.finish(_) returned some(day) {
-      any output.print_day(printed, _) returned _ { identical(printed, day) }
-    }
-
-    invariant after DayGatherer.add(_, _) returned some(day) {
-      any output.print_day(printed, _) returned _ { identical(printed, day) }
-    }
-
-    invariant knows_latest_summit(options)
-    invariant if printer.last_summit is some(name) { was_named_as_summit(name) }
-
-    printer.add(forecast.next_day() else break)
-  }
-
-  printer.add(forecast.last_day())
-  printer.finish()
+// These starts are for the given route, and for the day that was printed last, with its settings.
+// That's the only day that hasn't had its push messages.
+spec fn are_next_to_print(departures: Departures, settings: Settings) -> Bool {
+  output.print_pushes.calls.size == output.print_day.calls.size - 1
+    and last Options.route(_) returned some(route)
+    and departures.route == route
+    and last output.print_day(printed, own_settings) returned _
+    and identical(departures.day, printed)
+    and settings == own_settings
 }
 
-fn main() -> u8 {
-  claim if run failed { result != 0 }
-  claim before run(given) {
-    last cli.read<Options> returned options and identical(given, options)
-  }
+// `next` is the day that has just been completed, or else the input has ended with the starts' day.
+spec fn has_waited_for(next: Day?, departures: Departures) -> Bool {
+  last DayGatherer.finish(_) returned some(latest)
+    and if next is some(day) {
+      identical(day, latest)
+    } else {
+      identical(departures.day, latest) and last io.Reader.read_line returned none
+    }
+}
 
-  options = cli.read<Options>("peakcast", reject_repeats: true) catch e { return cli.report(e) }
-  run(options) catch failure {
-    return io.report(failure.fault.exit_code, "peakcast: {system.unquoted_line(failure.message)}")
-  }
-
-  0
+spec fn has_printed_all_pushes(options: Options) -> Bool {
+  output.print_pushes never failed
+    and output.print_pushes.calls.size
+      == if options.push is none { 0 } else { output.print_day.calls.size }
 }
