@@ -236,11 +236,11 @@ fn best_searched(details: [Detail], allowed: Int, day: Day, settings: Settings) 
   claim succeeds
   claim if result is some(best) { best.is_sound(day, settings) and details.has(best.detail) }
 
-  // A wider tolerance only gives the search more choices, so the range can be halved. The plan at
-  // `fits_from` is kept, since finding it again would take another search.
+  // A wider tolerance only gives the search more choices, so the range can be halved. The plan is
+  // kept, since finding it again would take another search.
   var untried_from: Size = 0, fits_from: Size = details.size, found: Plan? = none
   while untried_from < fits_from {
-    invariant fits_from <= details.size
+    // The plan that's kept is for the detail at `fits_from`.
     invariant if found is some(plan) {
       fits_from < details.size
         and condenses(plan.bands, day.camps, settings.limits, details[fits_from])

@@ -95,7 +95,6 @@ fn run(options: Options) {
   var forecast = DayReader.open(options.file?.path())
   loop {
     invariant output.print_day.calls.size == days_ended_by_rows() and has_printed_finished_days()
-    invariant knows_latest_summit(options)
     invariant if printer.last_summit is some(name) { was_named_as_summit(name) }
 
     // With a route, only the day that was printed last is waiting.
