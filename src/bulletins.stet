@@ -23,25 +23,23 @@ const finest_tolerance = 3
 // The camps below the summit get this many times its tolerance.
 const below_factor = 3
 
-// The summit's tolerances to try. The steps are small where a day usually fits, and reach the
-// widest in about 40.
-const tolerances: List<SummitTolerance> = rising_tolerances()
+// The details to try, from the finest. The steps are small where a day usually fits, and reach the
+// widest tolerance in about 40.
+const all_details: List<Detail> = coarsening_details()
 
 type SummitTolerance = Tolerance where finest_tolerance <= it <= widest_tolerance
 
-fn rising_tolerances() -> List<SummitTolerance> {
-  var steps: List<SummitTolerance> = [finest_tolerance], last = finest_tolerance
-  while last < widest_tolerance {
-    last = min(last + 1 + last / 8, widest_tolerance)
-    steps.push(last)
+fn coarsening_details() -> List<Detail> {
+  var summit: SummitTolerance = finest_tolerance, details: List<Detail> = [detail_at(summit)]
+  while summit < widest_tolerance {
+    summit = min(summit + 1 + summit / 8, widest_tolerance)
+    details.push(detail_at(summit))
   }
 
-  steps
+  details
 }
 
 fn detail_at(summit: SummitTolerance) -> Detail { Detail { summit, below: summit * below_factor } }
-
-fn all_details() -> List<Detail> { tolerances.map(summit => detail_at(summit)) }
 
 pub spec fn Bulletin.is_sound(self, day: Day, settings: Settings) -> Bool {
   condenses(@bands, day.camps, settings.limits, @detail)
@@ -138,7 +136,7 @@ pub fn compose(day: Day, settings: Settings) -> Bulletin {
   claim if fits_hour_by_hour(day, settings) { succeeds }
 
   wanted = settings.wanted_messages
-  drafted = best_draft(all_details(), wanted, day, settings)
+  drafted = best_draft(all_details, wanted, day, settings)
   if drafted is some(fitted) and fitted.messages.size <= wanted {
     return refine(sharpen_summit(fitted, :draft, day, settings), day, settings)
   }
@@ -164,9 +162,9 @@ fn refine(take drafted: Bulletin, day: Day, settings: Settings) -> Bulletin {
 
   // A draft is judged by what it says, which may be finer than it was allowed.
   used = detail_of(drafted.bands, day.camps)
-  next_finer = all_details()
-      .last_where(detail => detail.summit < used.summit or detail.below < used.below)
-    else return drafted
+  next_finer = all_details.last_where(
+    detail => detail.summit < used.summit or detail.below < used.below
+  ) else return drafted
 
   // Rule 15: if the finest tolerances fit, they're used.
   wanted = settings.wanted_messages
@@ -186,7 +184,7 @@ fn search_to_fit(allowed: Int, day: Day, settings: Settings) -> Bulletin {
   claim succeeds
   claim result.is_sound(day, settings) and result.detail.favors_summit()
 
-  fitted = best_searched(all_details(), allowed, day, settings)
+  fitted = best_searched(all_details, allowed, day, settings)
     else panic("the day was found to fit in this many messages")
   sharpen_summit(fitted, :search, day, settings)
 }
@@ -200,9 +198,9 @@ fn sharpen_summit(take fitted: Bulletin, method: Method, day: Day, settings: Set
     and result.detail.below == old fitted.detail.below
 
   allowed = max(fitted.messages.size, settings.wanted_messages)
-  details = tolerances
-    .filter(summit => summit < fitted.detail.summit)
-    .map(summit => Detail { ..fitted.detail, summit })
+  details = all_details
+    .filter(detail => detail.summit < fitted.detail.summit)
+    .map(detail => Detail { ..fitted.detail, summit: detail.summit })
   best = match method {
     :draft => best_draft(details, allowed, day, settings)
     :search => best_searched(details, allowed, day, settings)
