@@ -32,45 +32,36 @@ messages.
     that finely.
 
 ## Other rules
-- Wind is rounded up to a whole km/h, temperature down to a whole degree, and snow up to 0.1 cm.
-  Limits are in the same steps, so rounding never crosses one.
 - A figure is first read as the nearest 64-bit float, and digits that are too fine for that don't
   count. So 40.00000000000000001 is inside a limit of 40, and 9000.00000000000000001 is an altitude
   of 9000.
-- Wind has to be from 0 to 999, temperature from -99 to 60 and snow from 0 to 99.9, which keeps out
-  kelvins and marks such as -9999. A blank figure is refused, so leave out the row of an unknown hour.
-- A camp's name has only ASCII letters, digits, spaces and `- . _ '`, since a device may count other
-  characters as several. It's matched exactly, and never shortened.
-- Columns may be in any order, and others are ignored, but no two may have the same name. A row has
-  to be UTF-8, and at most 1 MiB.
-- A time may have a space for its `T`, and one with a zone is refused.
+- A camp's name is matched exactly, and never shortened.
+- No two columns may have the same name. A row has to be UTF-8, and at most 1 MiB.
+- A time may have a space for its `T`.
 - A quoted cell may span lines, unless it has five or more commas with a time between them. That's
   taken for rows that were hidden by stray quotes, and refused.
-- An error names the line where its row begins. But a line of over 2 MiB inside a quoted cell is named
-  by its own number.
+- An error names the line where its row begins. But a line of over 2 MiB inside a quoted cell is
+  named by its own number.
 - A last line with no newline is reported as cut short, whatever else is wrong with it, and even if
   it's the header. Only a line of over 2 MiB is reported as too long instead. A cut just after a line
   break in a quoted cell is reported as a quote that isn't closed.
-- A second row for a camp's hour, a second altitude for it within a day, and no rows at all are errors.
-- A day ends at the first good row with a later date, or at the end of the input. So a forecast that's
-  cut between rows, or sorted by camp, can print an incomplete day. Days that were printed before an
-  error stay printed, so check the exit code before sending.
+- A forecast with no rows is an error.
+- A day ends at the first good row with a later date, so a bad row never ends the day before it.
 - Camps at the same altitude are in order of name.
 - On a day with no rows for the real summit, as when a forecast is cut between rows, the highest camp
   that's left gets `--summit-wind`. That can add a `!WIND` or a `NO`, but never gives a `GO`.
 - A push's hour is at the summit if its camp is the summit of that hour's own day. So one leg's wind
   limit can change at midnight.
-- Even with room to spare, hours merge within the finest tolerances. But if `--chars` is too small for
-  the merged period, they're sent apart.
+- Even with room to spare, hours merge within the finest tolerances. But if `--chars` is too small
+  for the merged period, they're sent apart.
 - Weather on one side of every limit merges, however unlike it is, if that's what it takes to fit
   `--messages`. So with few messages, base camp may be told the cold of a camp far above it.
-- With more messages, all camps get finer together, and the summit takes what's left over. So one more
-  can cost the summit detail: the example at `--chars 140` has 19 summit periods in 9, and 14 in 10.
-- Tolerances rise in steps of about an eighth. A tolerance is the most that a figure may be overstated,
-  so with another message, an hour may still be told less exactly within the same or a narrower one.
-- Camps merge only with their neighbors in altitude, and only for a whole day. They need forecasts
-  for the same hours, and to be on the same side of each limit. Their names have to leave room for
-  any period, unless the day only fits, or takes fewer messages, without that.
+- With more messages, all camps get finer together, and the summit takes what's left over. So
+  examples/everest.csv at `--chars 140` has 19 summit periods in 9 messages, and 14 in 10.
+- Tolerances rise in steps of about an eighth. Each is only a ceiling, so with another message, an
+  hour may still be told less exactly within the same or a narrower one.
+- Camps merge only if they have forecasts for the same hours. Their names have to leave room for any
+  period, unless the day only fits, takes fewer messages or keeps rules 14 and 15 without that.
 - A day that can't fit `--messages` may still keep detail that costs no extra message, so the warning
   doesn't mean that every period left is across a limit from the next.
 - If a day is refused, the error quotes a single hour that doesn't fit.

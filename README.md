@@ -1,8 +1,15 @@
 # peakcast
 
-Condenses hourly mountain forecasts into a few short messages for a satellite messenger. It merges
-similar hours and altitudes, and keeps every dangerous spell and every calm window between them.
-Given a route, it also says when the team can leave for the summit.
+peakcast is for an expedition's weather adviser, who has to reach the climbers through a satellite
+messenger that takes only short texts. It reads an hourly forecast for the mountain's camps, and
+prints a few messages for each day. It merges similar hours and altitudes, but keeps every dangerous
+spell and every calm window between them. Given a route, it also says when the team can leave for
+the summit.
+
+Before you rely on its messages, read [Before you send](#before-you-send).
+
+## Running it
+In this folder, build the program, and then give it the team's limits and a forecast:
 
     stet build
     tmp/main --max-wind 40 --min-temp -30 --max-snow 2 examples/everest.csv
@@ -13,36 +20,99 @@ That turns 144 rows for six camps into three messages, one to a line:
     20May 2/3 Col: 00-04h 62kph -26C !WIND, 04-15h 39kph -25C, 15-24h 68kph -25C !WIND; C3: 00-01h 44kph -21C !WIND, 01-19h 40kph -21C 1.2cm/h
     20May 3/3 C3: 19-23h 47kph -20C 0.6cm/h !WIND, 23-24h 40kph -21C; C2+C1+BC: 00-17h 24kph -16C 2cm/h, 17-18h 20kph -10C 2.6cm/h !SNOW, 18-24h 25kph -16C 2cm/h
 
+### The forecast
+The forecast is CSV, from a file or standard input, with a row for each hour at each camp:
+
+    time,camp,altitude_m,wind_kph,temp_c,snow_cm
+    2027-05-20T06:00,Summit,8849,38.2,-29.5,0
+
+| Column | What it holds |
+|-|-|
+| `time` | A whole hour on the team's own clock, with no zone. |
+| `camp` | A name, which may have ASCII letters, digits, spaces and `- . _ '`. |
+| `altitude_m` | The camp's altitude in meters, from 0 to 9000. Each day's highest camp is its summit, and a tie goes to the first by name. |
+| `wind_kph` | The wind in km/h, from 0 to 999. |
+| `temp_c` | The temperature in degrees Celsius, from -99 to 60. |
+| `snow_cm` | The snow that falls in that hour, in centimeters, from 0 to 99.9. |
+
+The columns may be in any order, and others are ignored. Days have to be in order, but a day's rows
+may be in any order. A figure that's blank, or outside its range before rounding, is refused.
+
+The last row has to end with a newline, LF or CR LF, since a download that broke off could turn a
+wind of 120 into 12. Without one it's a bad row, even if it looks whole, so a file from some editors
+needs one added.
+
+### The options
+| Option | Meaning |
+|-|-|
+| `--max-wind KPH`, `--min-temp CELSIUS`, `--max-snow CM` | The team's limits, all required. Each has its column's range, and is a whole number, except that snow may have tenths. A figure that equals its limit is inside it. |
+| `--summit-wind KPH` | The strongest wind that the team accepts at the summit: a whole number from 0 up to `--max-wind`, which is the default. |
+| `--chars N` | The most characters in a message, 160 by default. |
+| `--messages N` | How many messages a day should fit in, 3 by default. More leaves room for more detail. Push messages don't count. |
+| `--push ROUTE` | Say when to leave on this route. Each leg is a camp's name and whole hours, at least 1, with at most 24 in all. |
+
+An option that's given twice is refused, even with the same value.
+
+### How a run ends
+Each day's own messages are printed as soon as the next day begins. Warnings and errors go to
+standard error.
+
+| Exit code | Meaning |
+|-|-|
+| 0 | All the messages were printed. There may still be warnings. |
+| 1 | The forecast has a mistake. |
+| 2 | An option is wrong, the file can't be read, or `--chars` is too small for one of the periods. |
+| 3 | A message, or the line that names the summit, couldn't be written. |
+
+## Before you send
+- **Check the exit code.** Days that were printed before an error stay printed, and may be
+  incomplete. A forecast that's sorted by camp can print a day for one camp alone before it fails.
+- **With `--summit-wind`, read the line that names the summit.** The program can't know which summit
+  is the team's. If it names another camp, the team's summit is judged by `--max-wind`, and a `GO`
+  may be false. That happens if its altitude is wrong, or if the forecast has Everest and the team
+  is climbing Lhotse.
+- **Check that the forecast is whole.** One that's cut off exactly between rows can't be told from a
+  short one, so its messages are printed with no warning.
+- **Leave out the row of an unknown hour.** A mark for a missing figure can't be told from weather if
+  it's inside the figure's range, such as a wind of 0 or a temperature of -99. An altitude of 0 is
+  sea level, so writing it for an unknown one can change which camp is the summit.
+- **Tell the team yourself if snow will pile up.** A message gives the heaviest hour's snow and no
+  total, so a shower and a day of snow can look alike.
+- **Look for two sets of messages with the same date.** A mistyped year in the first or last row
+  makes a second set, with no warning.
+- **Keep stray quotes, such as ditto marks, out of a column of notes.** Two of them hide the rows
+  that they span. That's normally refused, but a row whose time is mistyped too can stay hidden.
+- **Round any figures that a script works out.** A figure's 17th digit can count, so
+  2.0000000000000004 is beyond a limit of 2, and can cost the team a window.
+
 ## Reading a message
 - `20May 2/3` is the second of three messages for 20 May. Each can be read without the others.
 - `C2+C1+BC:` names the camps that the periods after it are for, from the highest down.
 - `05-14h` is from 05:00 until 14:00. A camp's periods may go on in the next message. An hour that's
   in none of the day's messages had no forecast.
 - `38kph -30C 1.2cm/h` is the strongest wind, the lowest temperature and the heaviest snowfall in
-  any of those hours, at any of those camps. Snow is left out if there's none. No total is given, so
-  a shower and a day of snow can look alike.
+  any of those hours, at any of those camps. Each is rounded toward worse weather, to a whole km/h,
+  a whole degree or 0.1 cm. Snow is left out if there's none.
 - `!WIND`, `!COLD` and `!SNOW` mean that every hour of the period is beyond that limit. Without the
-  word, every hour is inside it.
+  word, every hour is inside it. Messages don't say what the limits are.
 
 ## A wind limit for the summit
-`--summit-wind` gives the summit a wind limit of its own, and every other camp keeps `--max-wind`.
-With `--max-wind 40 --summit-wind 30`, 32 km/h is marked at the summit, and 35 isn't at Col:
+`--summit-wind` gives the summit a wind limit of its own, and every other camp keeps `--max-wind`:
+
+    tmp/main --max-wind 40 --min-temp -30 --max-snow 2 --summit-wind 30 examples/breezy.csv
+
+Here 32 km/h is marked at the summit, and 35 isn't at Col. The second line is on standard error:
 
     20May 1/1 Summit: 06-08h 30kph -25C, 08-10h 32kph -25C !WIND; Col: 06-10h 35kph -20C
+    peakcast: 2027-05-20: the summit is "Summit", the highest camp, so --summit-wind holds there
 
-Messages don't say what the limits are.
-
-The summit is each day's highest camp, whatever it's called, and a tie goes by name. **The program
-can't know which summit is the team's, so the adviser has to read this line** on standard error:
-
-    peakcast: 2027-05-20: the summit is "Col", the highest camp, so --summit-wind holds there
-
-If it names another camp, the team's summit is judged by `--max-wind`, and a `GO` may be false. That
-happens if its altitude is wrong, or if the forecast has Everest and the team is climbing Lhotse.
-When `--summit-wind` is below `--max-wind`, the line follows the first day's own messages, and those
-of each day whose summit has another name than on the forecast's previous day.
+The summit is each day's highest camp, whatever it's called, so **check that this line names the
+team's summit.** When `--summit-wind` is below `--max-wind`, the line follows the first day's own
+messages, and those of each day whose summit has another name than on the forecast's previous day.
 
 ## When to leave for the summit
+`--push` takes the team's route for a summit push, and says at which hours they can leave:
+
     tmp/main --max-wind 40 --min-temp -30 --max-snow 2 --messages 1 --push Col:3,Summit:9,Col:4 examples/push.csv
 
 That route is 3 hours in Col's weather, then 9 in Summit's, then 4 in Col's. Each day's own messages
@@ -72,61 +142,25 @@ A day's push messages wait until the forecast's next day is complete, or the inp
 bad row also holds back those of the day before the one being held. If a camp on the route has no
 rows on one of the forecast's days, there's a warning, in case it's misspelled.
 
-## Running it
-The forecast is CSV, from a file or standard input, with a row for each hour at each camp:
+## How much detail a day keeps
+A tolerance is the most that merging may overstate a figure. The finest are 3 km/h, 1 degree and
+0.3 cm at the summit, and three times that below it. A day that can fit `--messages` at those is
+told at them. Otherwise it's merged more and more freely until it fits, though never across a limit.
+The summit stays on its own, and is followed three times as closely as the other camps, or more
+closely still if there's room left.
 
-    time,camp,altitude_m,wind_kph,temp_c,snow_cm
-    2027-05-20T06:00,Summit,8849,38.2,-29.5,0
+Allowing more messages never widens the tolerance for the camps below the summit, though it may cost
+the summit what it had from spare room. If no safe merging fits `--messages`, the day gets the
+fewest messages that it can have, with a warning.
 
-Times are whole hours on the team's own clock. Altitudes are in meters, from 0 to 9000, which keeps
-out marks such as -9999 and most altitudes in feet. An altitude of 0 is sea level, and isn't taken
-for a missing one, so writing 0 for an unknown altitude can change which camp is the summit.
-
-A `temp_c` has to be from -99 to 60 before rounding, and `--min-temp` has the same range. **A mark
-for a missing figure that's inside the figure's range can't be told from weather,** such as a wind of
-0 or a temperature of -99. Leave out the row of an unknown hour instead.
-
-A mistyped year in the first or last row makes a second set of messages with the same date. Stray
-quotes, such as ditto marks in a column of notes, still hide a row whose time is mistyped too. A
-figure's 17th digit can count, so 2.0000000000000004 is beyond a limit of 2.
-
-Days have to be in order, and a day's rows may be in any order. Each day's own messages are printed
-as soon as the next day begins, so memory doesn't grow with the days.
-
-The last row has to end with a newline, LF or CR LF, since a download that broke off could turn a
-wind of 120 into 12. Without one it's a bad row, even if it looks whole, so a file from some editors
-needs one added. A cut that falls exactly between rows can't be told from a short forecast, so that
-is still sent.
-
-| Option | Meaning |
-|-|-|
-| `--max-wind KPH`, `--min-temp CELSIUS`, `--max-snow CM` | The team's limits, all required. Snow is for one hour. A figure that equals its limit is inside it. |
-| `--summit-wind KPH` | The strongest wind that the team accepts at the summit: a whole number from 0 up to `--max-wind`, which is the default. |
-| `--chars N` | The most characters in a message, 160 by default. |
-| `--messages N` | How many messages a day should fit in, 3 by default. More leaves room for more detail. Push messages don't count. |
-| `--push ROUTE` | Say when to leave on this route. Each leg is a camp's name and whole hours, at least 1, with at most 24 in all. |
-
-An option that's given twice is refused, even with the same value.
-
-To fit a day, it merges more and more freely. The highest camp is the summit, which stays on its
-own, is followed three times as closely as the others, and more closely still if there's room left.
-If that doesn't fit, it searches all the safe ways to merge a camp's hours, and to merge neighboring
-camps for the whole day. If none fits `--messages`, the day gets the fewest messages of any of them,
-with a warning.
-
-A day that can fit at the finest tolerances is told at them: 3 km/h, 1 degree and 0.3 cm at the
-summit, and three times that below it. Allowing more messages never widens the tolerance for the
-camps below the summit, though it may cost the summit what it had from spare room. To be sure of
-both, the search also runs on a day that only fitted more coarsely.
-
-The search's time grows with the camps times the camps that a message can name, so 4,000 camps
-take a few seconds at 160 characters, and most of a minute at 12,000.
-
-It exits with 1 for a mistake in the forecast, with 2 for a wrong option, a file that can't be read
-or a `--chars` too small for the day however it's merged, or for one of a push's periods, and with 3
-if a message or the line that names the summit was lost.
+When a quick merging may not be good enough, the program searches all the safe ways to merge a
+camp's hours, and to merge neighboring camps for the whole day. The comment on `compose`, in
+src/bulletins.stet, says when. The search's time grows with the camps times the camps that a message
+can name, so 4,000 camps take a few seconds at 160 characters, and up to a minute at 12,000.
 
 ## What's proved
+`stet prove` shows that the statements in this section hold for every input.
+
 The proofs start from a row's cells, once its time has been read and its figures have been read as
 64-bit floats. They end at the printed messages, and are about runs that end without a panic. They
 all take "day" and "summit" in these senses:
@@ -135,7 +169,7 @@ all take "day" and "summit" in these senses:
 - The summit is the day's highest camp by `altitude_m`, and of two that tie, the first by name. If
   that isn't the team's summit, the team's is judged by `--max-wind`, in pushes too.
 
-From a row to a day:
+These hold from a row to a day:
 - Each figure is taken from its own column, and rounded to the next step toward worse weather. That
   never moves it across a limit, and the rounding refuses no figure that's in range.
 - A row whose altitude is outside 0 to 9000 is bad, and one inside is never called out of range. The
@@ -149,7 +183,7 @@ From a row to a day:
 - Once a row is found to be bad or a read fails, no more messages are printed, and the exit code
   isn't 0.
 
-From a day to its own printed lines, with the limits and `--chars` that were given:
+These hold from a day to its own printed lines, with the limits and `--chars` that were given:
 - No message is longer than `--chars`.
 - Each forecast hour is in exactly one period for each camp, and no other hour is in any.
 - A period's figures never understate the wind, the cold or the snow of any of its hours.
@@ -168,7 +202,7 @@ From a day to its own printed lines, with the limits and `--chars` that were giv
 - If `--summit-wind` is below `--max-wind`, a line has named each day's summit before the next day is
   printed or the run succeeds. Its date, and which days have one, are only tested.
 
-From a route's legs and the days to the push lines, with the same limits and `--chars`:
+These hold from a route's legs and the days to the push lines, with the same limits and `--chars`:
 - Legs are accepted just when they take from 1 to 24 hours in all.
 - Each hour of a push is judged by the forecast for that leg's camp. After midnight that's the next
   calendar day's, and never a later day's.
@@ -186,41 +220,45 @@ From a route's legs and the days to the push lines, with the same limits and `--
   They go out in one write, and none is printed if they're refused.
 
 ## What's only tested
-- Splitting the CSV into rows and named cells, and reading the command line, the route, the times
-  and the names. That includes refusing stray quotes that would hide a row, and which line an error
-  names, and refusing a wrong `--summit-wind` or a repeated option.
-- That a run's whole output is the same without `--summit-wind` as with it equal to `--max-wind`.
-- That a forecast that's cut off never gives a milder figure for an hour than the whole one had.
-  Generated forecasts are cut after each byte of a row, with any column last.
-- That each `GO` from a forecast that's cut off is true to the whole one. Generated forecasts are cut
-  between rows and inside them.
-- That push messages are in order, each filled before the next and as few as fit, that they're
-  refused only if a period can't fit, and that they leave a day's own messages as they were. The
+`stet test --scripts` tries the following on examples and on generated forecasts, which can't rule
+out a mistake on other input. The tests of the whole command are in src/command, by subject.
+
+- The CSV is split into the right rows and cells, and the command line, the route, the times and the
+  names are read correctly. Stray quotes that would hide a row are refused, and so are a wrong
+  `--summit-wind` and a repeated option. An error names the right line.
+- A run's whole output is the same without `--summit-wind` as with it equal to `--max-wind`.
+- A forecast that's cut off never gives a milder figure for an hour than the whole one had. The test
+  cuts generated forecasts after each byte of a row, with any column last.
+- Each `GO` from a forecast that's cut off is true to the whole one. The test cuts generated
+  forecasts between rows and inside them.
+- Push messages are in order, each is filled before the next, and there are as few as will fit.
+  They're refused only if a period can't fit, and they leave a day's own messages as they were. The
   whole output for generated pushes is compared with a model's, and so are the warnings about camps.
-- That a day fits `--messages` whenever any of those mergings does, that it has the fewest messages
-  when there's a warning, and that it's refused only if none fits `--chars`. These are compared with
-  a model that tries every merging of generated days of up to 12 rows. Days of up to 24 hours and 12
-  camps are compared with a quicker model, which has to agree with that one on the small days. The
-  search also has to find each period of a day, and each run of up to 12 neighbors below the summit,
-  with no character to spare.
-- How much detail is kept: that the summit is followed more closely than the rest, that spare
-  characters go to it, that a day is told at the finest tolerances whenever the model can fit it at
-  them, and that more messages never widen the lower camps' tolerance. The last two are tried on
-  generated days of up to 6 camps and 8 hours. The proofs would allow any tolerance. A day that can't
-  fit at the finest isn't promised the most detail that could fit.
-- That a period's figures are some hour's. The proofs would allow worse ones on the same side of
+- A day fits `--messages` whenever any safe merging does, has the fewest messages when there's a
+  warning, and is refused only if no merging fits `--chars`. Generated days of up to 12 rows are
+  compared with a model that tries every merging. Days of up to 24 hours and 12 camps are compared
+  with a quicker model, which has to agree with that one on the small days. The search also has to
+  find each period of a day, and each run of up to 12 neighbors below the summit, with no character
+  to spare.
+- The summit is followed more closely than the other camps, and spare characters go to it. A day is
+  told at the finest tolerances whenever the model can fit it at them, and more messages never widen
+  the lower camps' tolerance. Those last two are tried on generated days of up to 6 camps and 8
+  hours. The proofs would allow any tolerance. A day that can't fit at the finest isn't promised the
+  most detail that could fit.
+- Each of a period's figures is some hour's. The proofs would allow worse ones on the same side of
   each limit.
-- That a whole line can be taken apart in only one way, and that camps and periods are in order.
-  A separate reader checks the messages of generated forecasts, one at a time, against the unrounded
-  input. Those have any limits, awkward names, and figures up to the ends of their ranges.
-- That a run ends without a panic, which exit code a failure has, and that a day is printed when the
-  next begins.
-- Memory: 10,000 days take at most 1 MB more than 30 do, even with `--push`, and a line with no end
-  at most 10 MB more. That script needs GNU time.
-- Large input: ten years at six camps, and one day at 4,000, with and without `--push` and
+- A whole line can be taken apart in only one way, and its camps and periods are in order. A
+  separate reader checks the messages of generated forecasts, one at a time, against the unrounded
+  input. Those forecasts have any limits, awkward names, and figures up to the ends of their ranges.
+- A run ends without a panic, each failure has the right exit code, and a day is printed as soon as
+  the next begins.
+- Memory doesn't grow with the days. 10,000 days take at most 1 MB more than 30 do, even with
+  `--push`, and a line with no end takes at most 10 MB more. That test needs GNU time.
+- The program handles ten years at six camps, and one day at 4,000, with and without `--push` and
   `--summit-wind`.
 
 ## What's checked as it runs
 When the search is used, the program panics, before it prints that day, if a plan has a gap or a
-period that's too long. It also panics if a row lacks a column that was found in the header, or a
-period has an hour with no forecast. No test has reached any of these.
+period that's too long, or if a day that was found to fit no longer does. It also panics if a row
+lacks a column that was found in the header, a day has no camps, or a period has an hour with no
+forecast. No test has reached any of these.

@@ -64,6 +64,9 @@ check_wind_marks() {
 condense "$examples/everest.csv" > messages
 diff "$examples/everest.txt" messages
 
+condense --summit-wind 30 "$examples/breezy.csv" > messages 2>&1
+diff "$examples/breezy.txt" messages
+
 condense --messages 1 --push Col:3,Summit:9,Col:4 "$examples/push.csv" > messages
 diff "$examples/push.txt" messages
 
