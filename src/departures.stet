@@ -45,7 +45,11 @@ pub fn Departures.new(route: Route, day: Day) -> Departures {
   var until_midnight = List<Exposure>()
   for start in 0..hours_per_day {
     camps = route.camp_by_hour[..hours_until_midnight(route, start)]
-    until_midnight.push(Exposure.of(weather_along(camps, start, day)))
+    met = weather_along(camps, start, day)
+
+    // These are the push's own hours, as far as midnight.
+    prove met == hours_met(route, start, day, none)[..hours_until_midnight(route, start)]
+    until_midnight.push(Exposure.of(met))
   }
 
   Departures { route, date: day.date, day: proof_only(day), until_midnight }
